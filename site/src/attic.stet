@@ -1,0 +1,62 @@
+// A ceiling of tiles, and the clues that its pans give.
+import ./grid { Grid, Line, Side }
+import ./rhythm { Beat, Tile, loop_beats }
+
+// All that a pan tells of one beat. Two drips and four are both just crowded.
+pub table Pulse | fewest_drips: Int {
+  silent        | 0
+  single        | 1
+  crowded       | 2
+}
+
+pub type Strip = List<Pulse> where it.size == loop_beats
+
+pub data Attic { grid: Grid, tiles: List<Tile> } where tiles.size == grid.tile_count()
+
+// This is private so that nothing can be drawn or played from a count finer than a Pulse.
+fn Attic.drip_count(self, line: Line, beat: Beat) -> Int {
+  @grid.spots_in(line).count(spot => @tiles[spot].drips_on(beat))
+}
+
+pub fn Attic.pulse(self, line: Line, beat: Beat) -> Pulse {
+  claim (result == :silent) == (@drip_count(line, beat) == 0)
+  claim (result == :single) == (@drip_count(line, beat) == 1)
+  claim (result == :crowded) == (@drip_count(line, beat) >= 2)
+
+  match @drip_count(line, beat) {
+    0 => :silent
+    1 => :single
+    else => :crowded
+  }
+}
+
+// A line's clue. Both its sound and its written strip are made from this.
+pub fn Attic.strip(self, line: Line) -> Strip {
+  claim every beat in 0..loop_beats { result[beat] == @pulse(line, beat) }
+
+  List.filled_by(loop_beats, beat => @pulse(line, beat))
+}
+
+// Whether no pan can tell the two attics apart.
+pub fn Attic.sounds_like(self, other: Attic) -> Bool {
+  @grid == other.grid and @grid.lines().all(line => @strip(line) == other.strip(line))
+}
+
+pub fn Attic.leak_count(self) -> Int { @tiles.count(tile => tile != :dry) }
+
+// Writes the tiles' codes with a slash between rows, as in "4@1 - / - 3@2".
+pub fn Attic.code(self) -> Text {
+  @tiles.chunks(@grid.columns).map(row => row.map(tile => tile.code()).join(" ")).join(" / ")
+}
+
+pub fn Attic.parse(code: Str) -> Attic? {
+  rows = code.split('/').list().map(row => row.words().list())
+  grid = Grid { rows: try Side.of(rows.size), columns: try Side.of(rows[0].size) }
+  var tiles = List<Tile>()
+  for row in rows {
+    if row.size != grid.columns { return none }
+    for word in row { tiles.push(try Tile.parse(word)) }
+  }
+
+  Attic { grid, tiles }
+}

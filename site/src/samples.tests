@@ -1,0 +1,19 @@
+// Helpers with which the other tests write attics and read strips.
+import ./attic { Attic, Pulse }
+import ./grid { Grid }
+import ./rhythm { Tile }
+
+pub fn attic_of(code: Str) -> Attic { Attic.parse(code) else panic("not an attic") }
+
+// Makes an attic of any shape out of generated tiles.
+pub fn attic_from(grid: Grid, tiles: [Tile; 16]) -> Attic {
+  Attic { grid, tiles: tiles[..grid.tile_count()] }
+}
+
+pub table symbol(pulse: Pulse) -> Str {
+  :silent  => "."
+  :single  => "o"
+  :crowded => "X"
+}
+
+pub fn written(strip: [Pulse]) -> Text { strip.map(pulse => symbol(pulse)).join("") }
