@@ -1,0 +1,112 @@
+// Works an attic out from its clues, one beat at a time, as a person would. It never guesses.
+import ./attic { Attic, Strip }
+import ./grid { Grid, Line, Spot }
+import ./rhythm { Beat, Tile, all_tiles, loop_beats }
+
+// The solver is given these and not the attic, so it knows no more than a listener does.
+pub data Clue { line: Line, strip: Strip }
+
+// What one beat of one pan shows about one tile.
+pub data Deduction { spot: Spot, line: Line, beat: Beat, drips: Bool }
+
+// What each tile might still be.
+pub type Options { pub readonly grid: Grid, pub readonly tiles: List<List<Tile>> }
+  claim @tiles.size == @grid.tile_count()
+
+pub fn clues_of(attic: Attic) -> List<Clue> {
+  attic.grid.lines().map(line => Clue { line, strip: attic.strip(line) })
+}
+
+pub spec fn fits(attic: Attic, clues: [Clue]) -> Bool {
+  clues.all(clue => attic.strip(clue.line) == clue.strip)
+}
+
+pub spec fn Options.allows(self, attic: Attic) -> Bool {
+  attic.grid == @grid and every spot in 0..@tiles.size { @tiles[spot].has(attic.tiles[spot]) }
+}
+
+spec fn Deduction.is_true_of(self, attic: Attic) -> Bool {
+  @spot < attic.tiles.size and @permits(attic.tiles[@spot])
+}
+
+pub fn Deduction.permits(self, tile: Tile) -> Bool { tile.drips_on(@beat) == @drips }
+
+pub fn Options.new(grid: Grid) -> Options {
+  claim every attic: Attic {
+    if attic.grid == grid { result.allows(attic) }
+  }
+
+  Options { grid, tiles: List.filled(grid.tile_count(), all_tiles) }
+}
+
+// Compares a beat's clue with the fewest and the most drips that the line's other tiles can add.
+fn Options.deduce(self, clue: Clue, spot: Spot, beat: Beat) -> Deduction? {
+  proved require @grid.spots_in(clue.line).has(spot)
+  claim if result is some(found) {
+    found.spot == spot and every attic: Attic {
+      if @allows(attic) and attic.strip(clue.line) == clue.strip { found.is_true_of(attic) }
+    }
+  }
+
+  spots = @grid.spots_in(clue.line)
+  fewest = spots.count(other => other != spot and @tiles[other].all(tile => tile.drips_on(beat)))
+  most = spots.count(other => other != spot and @tiles[other].any(tile => tile.drips_on(beat)))
+  pulse = clue.strip[beat]
+  if most < pulse.fewest_drips {
+    return Deduction { spot, line: clue.line, beat, drips: true }
+  }
+
+  // A crowded beat always has room for one more drip.
+  if pulse == :crowded or fewest < pulse.fewest_drips { return none }
+  Deduction { spot, line: clue.line, beat, drips: false }
+}
+
+// Everything new that follows directly from the clues and these options.
+pub fn Options.deductions(self, clues: [Clue]) -> List<Deduction> {
+  claim every deduction in result { deduction.spot < @tiles.size }
+  claim every attic: Attic {
+    if @allows(attic) and fits(attic, clues) {
+      every deduction in result { deduction.is_true_of(attic) }
+    }
+  }
+
+  var found = List<Deduction>()
+  for clue in clues {
+    for spot in @grid.spots_in(clue.line) {
+      for beat in 0..loop_beats {
+        deduction = @deduce(clue, spot, beat) else continue
+        if not @tiles[spot].all(tile => deduction.permits(tile)) { found.push(deduction) }
+      }
+    }
+  }
+
+  found
+}
+
+pub fn Options.apply(edit self, deduction: Deduction) {
+  require deduction.spot < @tiles.size
+  claim @grid == old @grid
+  claim every attic: Attic {
+    if (old self).allows(attic) and deduction.is_true_of(attic) { @allows(attic) }
+  }
+
+  @tiles[deduction.spot].retain(tile => deduction.permits(tile))
+}
+
+// Deduces until nothing more follows, and returns how many rounds that took.
+pub fn Options.narrow(edit self, clues: [Clue]) -> Int {
+  // No attic that fits the clues is ever ruled out.
+  claim every attic: Attic {
+    if (old self).allows(attic) and fits(attic, clues) { @allows(attic) }
+  }
+
+  var rounds = 0
+  loop {
+    found = @deductions(clues)
+    if found.is_empty() { return rounds }
+    for deduction in found { @apply(deduction) }
+    rounds += 1
+  }
+}
+
+pub fn Options.unsettled_count(self) -> Int { @tiles.count(tiles => tiles.size != 1) }
