@@ -8,7 +8,7 @@ pub data Stop { title: Text, lesson: Text, puzzle: Puzzle }
 pub const stops: List<Stop> = [
   stop(
     "First Drop",
-    "4@1 - / - -",
+    "- 4@1 / - -",
     "A leak drips into two pans: its row's and its column's. Play the pans, find the tile where the two noisy ones cross, and give it their rhythm.",
   ),
   stop(

@@ -1,0 +1,26 @@
+.page {
+  max-width: 74rem;
+  margin-inline: auto;
+  padding: 0.75rem clamp(0.5rem, 2vw, 1.5rem) 1.25rem;
+  color: var(--paper);
+  background: none;
+}
+
+header { display: flex; align-items: center; gap: 0.25rem; min-height: 2.5rem }
+h1 { margin: 0 auto 0 0; font-size: clamp(1.2rem, 4vw, 1.7rem); font-style: italic }
+
+main {
+  display: grid;
+  grid-template-columns: minmax(0, 40rem);
+  justify-content: center;
+  gap: 0.75rem 2rem;
+  margin-top: 0.5rem;
+}
+
+.lesson { margin: 0; color: #dbe7f5; font: 1.1rem / 1.35 var(--font-heading) }
+
+@media (min-width: 58rem) {
+  main { grid-template: auto 1fr / minmax(0, 40rem) 29rem; align-items: start }
+  .scene { grid-area: 1 / 1 / 3 }
+  .lesson { margin-top: 0.25rem }
+}
