@@ -1,13 +1,28 @@
 import ./ceiling { Ceiling }
 import ./game
 import ./house { House }
+import ./player
+import ./preferences
+import ./speaker { Speaker, WebAudio }
+
+with Speaker = WebAudio {}
 
 view Page() {
   <div class="page dark">
     <header><h1>"Pans Under the Roof"</h1></header>
     <main>
       <p class="lesson">{game.level.lesson()}</p>
-      <div class="scene"><House><Ceiling/></House></div>
+      <div class="scene">
+        <House>
+          <Ceiling/>
+          if player.has_no_sound {
+            <p class="alert warning" role="alert">
+              "This browser isn't playing sound. The written strips give the same clues."
+            </p>
+          }
+          <preferences.Controls/>
+        </House>
+      </div>
     </main>
   </div>
 }

@@ -15,7 +15,7 @@ hgroup {
 }
 
 hgroup p { margin: 0; color: var(--lamp); font-size: max(0.65rem, 2cqw); letter-spacing: 0.06em }
-h2 { margin: 0; color: var(--paper); font-size: 5cqw; line-height: 1.2 }
+h2 { margin: 0; color: var(--paper); font: 700 5.2cqw / 1.2 var(--font-heading) }
 
 .room {
   display: grid;

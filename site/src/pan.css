@@ -3,6 +3,8 @@
   --crowded: var(--lamp);
   color: var(--drop);
   border-radius: 50%;
+  cursor: pointer;
+  transition: scale 120ms;
 }
 
 svg {
@@ -13,7 +15,7 @@ svg {
   filter: drop-shadow(0 3px 3px #0008);
 }
 
-.handle { stroke: #9c5c2e; stroke-width: 9; stroke-linecap: round }
+.handles { fill: none; stroke: #b46f39; stroke-width: 4 }
 .rim { fill: var(--copper); stroke: #f3bd8a; stroke-width: 1.2 }
 .water { fill: #143a50; stroke: #7a431e; stroke-width: 1.5 }
 
@@ -22,4 +24,22 @@ text {
   font: 700 20px var(--font-heading);
   font-variant-numeric: lining-nums;
   text-anchor: middle;
+}
+
+.sign { fill: var(--drop) }
+.playhead { fill: #fff2; stroke: white; stroke-width: 1.4 }
+.pan:hover { scale: 1.04 }
+[aria-pressed="true"] svg { filter: drop-shadow(0 0 9px #ffc670cc) }
+[aria-pressed="true"] .rim { fill: var(--lamp) }
+
+.ripple { fill: none; opacity: 0 }
+.ripple.single { stroke: var(--drop); stroke-width: 2.5 }
+.ripple.crowded { stroke: var(--lamp); stroke-width: 9; stroke-dasharray: 4 5 }
+
+@media (prefers-reduced-motion: no-preference) {
+  .ripple { animation: ripple 340ms ease-out }
+}
+
+@keyframes ripple {
+  from { scale: 0.15; opacity: 1 }
 }

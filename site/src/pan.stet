@@ -1,21 +1,50 @@
 // The pan at the end of a row or a column, seen from above, with its strip written round the rim.
+import ./attic { Pulse }
 import ./dial { PulseMark }
 import ./game
 import ./grid { Line }
+import ./player
+import ./rhythm { Beat }
+
+const ring_radius = 29.0
 
 pub view Pan(line: Line) {
-  <div class="pan" id="pan-{line.label()}">
+  live is_playing = player.playing == :clue(line)
+  live strip = game.clue(line)
+
+  <button
+    class="pan plain"
+    id="pan-{line.label()}"
+    aria-label="Play {line.describe()}"
+    aria-pressed={@is_playing}
+    on.click={player.toggle(:clue(line))}
+  >
     <svg viewBox="-50 -50 100 100" aria-hidden="true">
-      <path class="handle" d="M30 30 44 44"/>
+      <path
+        class="handles"
+        d="M-40-11q-9 0-9 11t9 11M40-11q9 0 9 11t-9 11"
+        transform="rotate(-45)"
+      />
       <circle class="rim" r="43"/>
       <circle class="water" r="38.5"/>
+      if player.beat_of(:clue(line)) is some(beat) {
+        <Playhead key={beat} beat={beat} pulse={@strip[beat]}/>
+      }
       <g class="ring">
-        for beat, pulse in game.puzzle.answer.strip(line) key beat {
-          (x, y) = dial.position(beat, 29.0)
+        for beat, pulse in @strip key beat {
+          (x, y) = dial.position(beat, ring_radius)
           <PulseMark pulse={pulse} x={x} y={y}/>
         }
       </g>
-      <text y="3">{line.label()}</text>
+      <text y="2">{line.label()}</text>
+      <path class="sign" d={if @is_playing { "M-4 7h8v8h-8z" } else { "M-3.5 6 5.5 11-3.5 16z" }}/>
     </svg>
-  </div>
+  </button>
+}
+
+view Playhead(beat: Beat, pulse: Pulse) {
+  (x, y) = dial.position(beat, ring_radius)
+
+  <circle class="ripple {pulse.name}" r="37"/>
+  <circle class="playhead" cx={x} cy={y} r="8"/>
 }

@@ -1,0 +1,71 @@
+import test_tabs { css, open_tab, wait }
+import ./listening { FakeSpeaker, beats_played, drip_in, listen }
+import ./reading { ring }
+
+with test_tabs, Speaker = FakeSpeaker {}
+
+test "every pan plays what's written on it" {
+  tab = open_tab(each("/?attic=12", "/?attic=tempest-1"))
+  for label in ["A", "B", "C", "D"] { expect listen(tab, "Play row {label}") == ring(tab, label) }
+  for label in ["1", "2", "3", "4"] {
+    expect listen(tab, "Play column {label}") == ring(tab, label)
+  }
+}
+
+test "a pan loops until it's clicked again" {
+  tab = open_tab("/?attic=4")
+  tab.click("Play row A")
+  wait(360ms * 23 + 200ms)
+  tab.click("Play row A")
+  wait(5s)
+  expect beats_played().map(sounds => drip_in(sounds)).join("") == "X..oo.o.oo..X..oo.o.oo.."
+  expect tab.attribute("Play row A", "aria-pressed") == "false"
+}
+
+test "another pan takes over from the top of the loop, and has the only playhead" {
+  tab = open_tab("/?attic=4")
+  tab.click("Play row A")
+  wait(1s)
+  expect listen(tab, "Play row B") == "..o.....o..."
+  wait(360ms * 3 + 200ms)
+  expect tab.count(css(".playhead")) == 1
+  expect tab.attribute(css("#pan-B .playhead"), "cx") == "29"
+}
+
+test "the metronome knocks on beat 1, and can be turned off in the middle of a loop" {
+  tab = open_tab("/")
+  tab.click("Play row B")
+  wait(500ms)
+  tab.click("Metronome")
+  wait(360ms)
+  expect beats_played() == [[Sound.knock], [Sound.tick], []]
+}
+
+test "the tempo sets the length of a beat, and is remembered" {
+  (tempo, length, count) = each(("Slow", 520, 10), ("Steady", 360, 14), ("Brisk", 240, 21))
+  tab = open_tab("/")
+  tab.click(tempo)
+  tab.reload()
+  tab.click("Play row A")
+  wait(5s)
+  expect Speaker.play.calls.map(call => call.args.length_ms) == List.filled(count, length)
+}
+
+test "hiding the tab stops the dripping" {
+  tab = open_tab("/")
+  tab.click("Play row A")
+  tab.hide()
+  wait(5s)
+  expect beats_played().size == 1
+}
+
+test "a browser with no sound says so, and still shows the beat" {
+  Speaker.wake.answer_next(each(:unavailable, :timed_out))
+  tab = open_tab("/")
+  tab.click("Play row A")
+  wait(3s)  // The speaker is given two seconds to wake.
+  expect tab.has_text(css(".alert"), "isn't playing sound")
+  expect tab.count(css(".playhead")) == 1
+  tab.click("Play row B")
+  expect tab.count(css(".alert")) == 0
+}

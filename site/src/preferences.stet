@@ -1,0 +1,45 @@
+// How the player likes to listen, which is kept between visits.
+import json { Json }
+import storage
+
+pub table Tempo | title: Str | beat_length: Duration {
+  slow          | "Slow"     | 520ms
+  steady        | "Steady"   | 360ms
+  brisk         | "Brisk"    | 240ms
+}
+
+Tempo is Json
+
+data Preferences { has_metronome: Bool = true, tempo: Tempo = :steady }
+
+Preferences is Json
+
+live saved = storage.slot("preferences", Preferences {})
+
+pub live has_metronome = @saved.value.has_metronome
+pub live tempo = @saved.value.tempo
+
+pub view Controls() {
+  <div class="controls">
+    <label>
+      <input
+        type="checkbox"
+        role="switch"
+        checked={@has_metronome}
+        on.change={@saved.change(it => it.has_metronome = checked)}
+      />
+      "Metronome"
+    </label>
+    <div class="segmented" role="group" aria-label="Tempo">
+      for choice in Tempo.all {
+        <button
+          class="small"
+          aria-pressed={choice == @tempo}
+          on.click={@saved.change(it => it.tempo = choice)}
+        >
+          {choice.title}
+        </button>
+      }
+    </div>
+  </div>
+}

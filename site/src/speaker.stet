@@ -1,0 +1,76 @@
+// The page's only way to make a sound. It's a port so that tests can listen to what's played.
+import browser
+import ./sound { Sound }
+import ./synth
+
+// Each beat is sent this far ahead, so that a timer that's a little late can't upset the rhythm.
+pub const lead = 90ms
+
+pub port Speaker {
+  // Begins a new run of beats. A browser only allows the first one after a click or a key press.
+  wake() within 2s -> ready | unavailable
+
+  // Plays one beat, which starts where the previous one ended.
+  play(sounds: [Sound], length_ms: Int)
+}
+
+pub data WebAudio {}
+
+pub WebAudio is Speaker {
+  fn wake(self) -> Speaker.wake { await resume() }
+
+  fn play(self, sounds: [Sound], length_ms: Int) { schedule(sounds, F64(length_ms) / 1000.0) }
+}
+
+data Output { context: AudioContext, limiter: DynamicsCompressorNode }
+
+var opened: Output? = none
+var recordings = Map<Sound, AudioBuffer>()
+
+// This is in seconds on the context's clock, which is steadier than the page's timers.
+var next_beat = 0.0
+
+fn resume() -> Speaker.wake {
+  if @opened is none { @opened = open_output() }
+  output = @opened else return :unavailable
+  @next_beat = 0.0
+  await output.context.resume() catch _ { return :unavailable }
+  :ready
+}
+
+fn schedule(sounds: [Sound], seconds: F64) {
+  output = @opened else return
+  for sound in sounds {
+    if not @recordings.has(sound) { @recordings[sound] = record(sound) }
+  }
+
+  start = start_time(@next_beat, output.context.current_time)
+  @next_beat = start + seconds
+  for sound in sounds {
+    source = AudioBufferSourceNode(output.context, buffer: @recordings[sound])
+    source.connect(output.limiter)
+    source.start(start)
+  }
+}
+
+// A beat keeps its planned time, unless that has passed or the two clocks have drifted apart.
+fn start_time(planned: F64, now: F64) -> F64 {
+  lead_seconds = F64(lead.ms()) / 1000.0
+  if now < planned < now + 2.0 * lead_seconds { planned } else { now + lead_seconds }
+}
+
+// The limiter keeps a dozen pans that are struck at once from clipping.
+fn open_output() -> Output? {
+  if not window.supports("AudioContext") { return none }
+  context = AudioContext()
+  limiter = DynamicsCompressorNode(context, threshold: -9, knee: 6, ratio: 20, attack: 0.001)
+  limiter.connect(context.destination)
+  Output { context, limiter }
+}
+
+fn record(sound: Sound) -> AudioBuffer {
+  samples = synth.samples(sound)
+  buffer = AudioBuffer(length: samples.size, sample_rate: synth.sample_rate)
+  buffer.copy_to_channel(samples, 0)
+  buffer
+}
