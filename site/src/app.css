@@ -19,6 +19,17 @@ main {
 
 .lesson { margin: 0; color: #dbe7f5; font: 1.1rem / 1.35 var(--font-heading) }
 
+.paper {
+  display: grid;
+  grid-template-columns: minmax(0, 1fr);
+  gap: 0.5rem;
+  padding: 0.8rem clamp(0.6rem, 3vw, 1.25rem) 1.1rem;
+  border-radius: 14px;
+  color: var(--ink);
+  background: var(--paper);
+  box-shadow: 0 18px 36px -12px #000a;
+}
+
 @media (min-width: 58rem) {
   main { grid-template: auto 1fr / minmax(0, 40rem) 29rem; align-items: start }
   .scene { grid-area: 1 / 1 / 3 }

@@ -1,6 +1,8 @@
+import widgets/tooltips
 import ./ceiling { Ceiling }
 import ./game
 import ./house { House }
+import ./notebook { Notebook }
 import ./player
 import ./preferences
 import ./speaker { Speaker, WebAudio }
@@ -23,6 +25,8 @@ view Page() {
           <preferences.Controls/>
         </House>
       </div>
+      <section class="paper light" aria-label="Notebook"><Notebook/></section>
     </main>
+    <tooltips.Tooltips/>
   </div>
 }

@@ -8,7 +8,12 @@
 }
 
 .tile {
+  container-type: inline-size;
   position: relative;
+  display: grid;
+  grid-template-columns: 100%;
+  place-items: center;
+  cursor: pointer;
   aspect-ratio: 1;
   border-radius: 5px;
   color: var(--ink);
@@ -23,3 +28,16 @@
   font-size: clamp(0.55rem, 1.6vw, 0.7rem);
   font-weight: 600;
 }
+
+.tile:hover { background-color: var(--plaster) }
+.tile.sounding { background-color: #f8dca4 }
+.tile[aria-current="true"] { background-color: #fff8e8; box-shadow: 0 0 0 3px #5fc4f0, 0 0 16px #5fc4f099 }
+
+/* A leak leaves a damp patch with a tide mark. */
+.tile.wet {
+  color: #124d68;
+  background-image: radial-gradient(closest-side, #b5d8e3, #a3c4cbcc 84%, #8a704966 92%, transparent 96%);
+}
+
+.unknown { color: #8a785a; font: italic 34cqw var(--font-heading) }
+.word { color: #54493a; font: italic 24cqw var(--font-heading) }

@@ -1,7 +1,10 @@
 // The tiles, with a pan to the right of each row and below each column.
+import ./dial { LeakShape }
 import ./game
 import ./grid { Spot }
 import ./pan { Pan }
+import ./player
+import ./rhythm { all_tiles }
 
 pub view Ceiling() {
   <div class="ceiling" style.--across={game.grid.columns + 1} style.--down={game.grid.rows + 1}>
@@ -14,5 +17,28 @@ pub view Ceiling() {
 }
 
 view CeilingTile(spot: Spot) {
-  <div class="tile"><span class="name">{game.grid.name_of(spot)}</span></div>
+  live name = game.grid.name_of(spot)
+  live notes = game.sheet.notes(spot)
+
+  <button
+    class="tile plain"
+    class.wet={@notes.mark is some(:leak(_))}
+    class.sounding={player.line is some(line) and game.grid.spots_in(line).has(spot)}
+    id="tile-{@name}"
+    aria-label="{@name}: {@notes.mark?.describe() else "unknown"}"
+    aria-current={spot == game.selected}
+    on.click={game.select(spot)}
+  >
+    <span class="name">{@name}</span>
+    match @notes.mark {
+      some(:leak(leak)) => <LeakShape
+        tile={:leak(leak)}
+        caption="{leak.spacing.beats}"
+        detail="from {leak.first + 1}"
+      />
+      some(:dry) => <span class="word">"dry"</span>
+      none if @notes.ruled_out.is_empty() => <span class="unknown">"?"</span>
+      none => <span class="word left">"{all_tiles.size - @notes.ruled_out.size} left"</span>
+    }
+  </button>
 }

@@ -1,3 +1,15 @@
 .silent { fill: currentColor; opacity: 0.5 }
 .single { fill: var(--single, var(--water)) }
 .crowded { fill: var(--crowded, var(--rust)) }
+
+svg { display: block; width: 100%; height: auto; fill: currentColor }
+.hours { fill: none; stroke: currentColor; stroke-width: 3.4; stroke-dasharray: 0 1; stroke-linecap: round; opacity: 0.4 }
+polygon { fill-opacity: 0.1; stroke: currentColor; stroke-width: 2; stroke-opacity: 0.55; stroke-linejoin: round }
+
+/* A line would cross the caption, so it has a gap in the middle. */
+.line { stroke-dasharray: 16 42 16 0 }
+
+text { text-anchor: middle; dominant-baseline: central; font-weight: 700 }
+.caption { font-size: var(--caption-size, 28px) }
+.detailed .caption { font-size: 23px; translate: 0 -5px }
+.detail { font-size: 10.5px }

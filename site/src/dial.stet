@@ -1,7 +1,9 @@
 // Twelve beats fit a clock face, with beat 1 at the top. Pans and leaks are both drawn on one.
 import math { tau }
 import ./attic { Pulse }
-import ./rhythm { Beat, loop_beats }
+import ./rhythm { Beat, Tile, loop_beats }
+
+const shape_radius = 37.0
 
 pub fn position(beat: Beat, radius: F64) -> (F64, F64) {
   angle = tau * F64(beat) / F64(loop_beats)
@@ -20,4 +22,20 @@ pub view PulseMark(pulse: Pulse, x: F64 = 0.0, y: F64 = 0.0) {
       :crowded => <path d="M0-7 1.8-3.1 6.1-3.5 3.6 0 6.1 3.5 1.8 3.1 0 7-1.8 3.1-6.1 3.5-3.6 0-6.1-3.5-1.8-3.1Z"/>
     }
   </g>
+}
+
+// Joining up a leak's drips gives a hexagon, a square, a triangle or a line.
+pub view LeakShape(tile: Tile, caption: Str, detail: Str = "") {
+  live corners = tile.drip_beats().map(beat => position(beat, shape_radius))
+
+  <svg class.detailed={not detail.is_empty()} viewBox="-50 -50 100 100" aria-hidden="true">
+    <circle class="hours" r={shape_radius} pathLength={loop_beats}/>
+    <polygon
+      class.line={@corners.size == 2}
+      points={@corners.map(((x, y)) => "{x},{y}").join(" ")}
+    />
+    for i, (x, y) in @corners key i { <circle class="drip" cx={x} cy={y} r="5.5"/> }
+    <text class="caption">{caption}</text>
+    if not detail.is_empty() { <text class="detail" y="11">{detail}</text> }
+  </svg>
 }

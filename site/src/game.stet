@@ -1,12 +1,54 @@
-// The puzzle that's being played.
+// The puzzle that's being played, and the player's work on it.
+import json { Json }
 import router
+import storage
 import ./attic { Strip }
-import ./grid { Line }
+import ./grid { Line, Spot }
 import ./level { Level }
+import ./sheet { Sheet }
+
+// The sheets are kept by their levels' ids.
+data Progress { sheets: Map<Text, Sheet> = Map() }
+
+Progress is Json
+
+live progress = storage.slot("progress", Progress {})
 
 pub live level = Level.from_id(router.query("attic") else "") else Level.tour(0)
 pub live puzzle = @level.puzzle()
 pub live grid = @puzzle.answer.grid
+pub live sheet = @progress.value.sheets.get(@level.id()) else Sheet()
+pub live guess = @sheet.guess(@grid)
+
+// A selection belongs to its level, since the next one may have fewer tiles.
+var selection: (Level, Spot)? = none
+
+pub live selected: Spot = if @selection is some((owner, spot)) and owner == @level {
+  spot
+} else {
+  0
+}
+
+pub live selected_lines = [@grid.row_of(@selected), @grid.column_of(@selected)]
 
 // This is the one source of what a pan plays and what its strip shows.
 pub fn clue(line: Line) -> Strip { @puzzle.answer.strip(line) }
+
+pub fn is_matched(line: Line) -> Bool { @guess.strip(line) == clue(line) }
+
+pub fn select(spot: Spot) { @selection = (@level, spot) }
+
+pub fn change(make_change: fn(edit Sheet)) {
+  var changed = copy @sheet
+  make_change(edit changed)
+  save(changed)
+}
+
+pub fn erase() { change(it => it.erase(@selected)) }
+
+fn save(changed: Sheet) {
+  id = @level.id()
+  @progress.change(it => {
+    if changed == Sheet() { _ = it.sheets.swap_remove(id) } else { it.sheets[id] = changed }
+  })
+}

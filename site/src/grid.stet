@@ -32,6 +32,14 @@ pub fn Grid.spots_in(self, line: Line) -> List<Spot> {
   spots
 }
 
+// The tile of a line that's nearest to `spot`.
+pub fn Grid.nearest_in(self, line: Line, spot: Spot) -> Spot {
+  match line {
+    :row(row) => row * @columns + spot % @columns
+    :column(column) => spot / @columns * @columns + column
+  }
+}
+
 // A tile is named by its row and its column, as in "B3".
 pub fn Grid.name_of(self, spot: Spot) -> Text { @row_of(spot).label() + @column_of(spot).label() }
 

@@ -43,3 +43,6 @@ text {
 @keyframes ripple {
   from { scale: 0.15; opacity: 1 }
 }
+
+.matched { fill: var(--moss); stroke: #d6f5df; stroke-width: 1.2 }
+.matched path { stroke-width: 2.6; stroke-linecap: round; stroke-linejoin: round }

@@ -17,7 +17,11 @@ pub view Pan(line: Line) {
     id="pan-{line.label()}"
     aria-label="Play {line.describe()}"
     aria-pressed={@is_playing}
-    on.click={player.toggle(:clue(line))}
+    aria-description={if game.is_matched(line) { "Your marks match this pan." }}
+    on.click={
+      game.select(game.grid.nearest_in(line, game.selected))
+      player.toggle(:clue(line))
+    }
   >
     <svg viewBox="-50 -50 100 100" aria-hidden="true">
       <path
@@ -38,6 +42,11 @@ pub view Pan(line: Line) {
       </g>
       <text y="2">{line.label()}</text>
       <path class="sign" d={if @is_playing { "M-4 7h8v8h-8z" } else { "M-3.5 6 5.5 11-3.5 16z" }}/>
+      if game.is_matched(line) {
+        <g class="matched" transform="translate(36 36)">
+          <circle r="11"/><path d="m-5 0 3.5 4L5-4"/>
+        </g>
+      }
     </svg>
   </button>
 }

@@ -14,6 +14,8 @@ pub var has_no_sound = false
 // How many beats of the track came before the one that's being heard.
 var step: Size? = none
 
+pub live line: Line? = if @playing is some(:clue(heard)) { heard } else { none }
+
 pub fn beat_of(track: Track) -> Beat? {
   if @playing != track { return none }
   (try @step) % loop_beats
@@ -53,8 +55,8 @@ pub action play(track: Track) {
 
 fn sounds_at(track: Track, position: Size) -> List<Sound> {
   beat = position % loop_beats
-  :clue(line) = track
-  clue_sounds(game.clue(line)[beat], beat, preferences.has_metronome)
+  :clue(heard) = track
+  clue_sounds(game.clue(heard)[beat], beat, preferences.has_metronome)
 }
 
 task stop_on_leaving {

@@ -1,7 +1,20 @@
-// Helpers that read the page's drawings back.
-import test_tabs { BrowserTab, css }
+// Helpers that mark tiles as a player would, and read the page's drawings back.
+import test_tabs { BrowserTab, css, role }
 import ./attic { Pulse }
-import ./samples { symbol }
+import ./samples { symbol, tile_of }
+
+pub fn mark(tab: BrowserTab, name: Str, code: Str) {
+  tab.click(css("#tile-{name}"))
+  tab.click(role(:button, tile_of(code).describe()))
+}
+
+// What each tile is marked as. Its label begins with its name, as in "A1: dry".
+pub fn marks(tab: BrowserTab) -> List<Text> {
+  tab.texts(css(".tile .name"))
+    .map(name => tab.name_of(css("#tile-{name}")).replace("{name}: ", ""))
+}
+
+pub fn matched_pans(tab: BrowserTab) -> Text { tab.texts(css(".pan:has(.matched) text")).join("") }
 
 // The marks round a pan's rim, clockwise from the top.
 pub fn ring(tab: BrowserTab, label: Str) -> Text {

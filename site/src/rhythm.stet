@@ -1,9 +1,12 @@
 // What one ceiling tile can do over the twelve-beat loop.
+import json { Json }
 
 pub const loop_beats = 12
 
 // The code counts beats from 0, and the page shows them from 1.
 pub type Beat = Int where 0 <= it < loop_beats
+
+pub const all_beats: List<Beat> = List.filled_by(loop_beats, beat => beat)
 
 pub table Spacing | beats: Int {
   two             | 2
@@ -15,6 +18,10 @@ pub table Spacing | beats: Int {
 pub data Leak { spacing: Spacing, first: Beat } where first < spacing.beats
 
 pub type Tile = dry | leak(Leak)
+
+pub Spacing is Json
+pub Leak is Json
+pub Tile is Json
 
 // Everything that a tile can be, which is dry or one of fifteen leaks.
 pub const all_tiles: List<Tile> = [Tile.dry] + Spacing.all.flat_map(spacing => leaks_every(spacing))
@@ -29,6 +36,8 @@ pub fn Tile.drips_on(self, beat: Beat) -> Bool {
     :leak(leak) => beat % leak.spacing.beats == leak.first
   }
 }
+
+pub fn Tile.drip_beats(self) -> List<Beat> { all_beats.filter(beat => @drips_on(beat)) }
 
 // A leak starts on its first beat, and keeps its spacing even where the loop comes round.
 pub proof fn leaks_keep_time(leak: Leak, beat: Beat, gap: Beat) {

@@ -1,12 +1,6 @@
-fn drip_beats(code: Str) -> List<Int> {
-  tile = Tile.parse(code) else panic("not a tile")
-  var beats = List<Int>()
-  for beat in 0..12 {
-    if tile.drips_on(beat) { beats.push(beat + 1) }
-  }
+import ./samples { tile_of }
 
-  beats
-}
+fn drip_beats(code: Str) -> List<Int> { tile_of(code).drip_beats().map(beat => beat + 1) }
 
 expect all_tiles.map(tile => tile.code()).join(" ")
   == "- 2@1 2@2 3@1 3@2 3@3 4@1 4@2 4@3 4@4 6@1 6@2 6@3 6@4 6@5 6@6"

@@ -3,6 +3,8 @@ import ./attic { Attic, Pulse }
 import ./grid { Grid }
 import ./rhythm { Tile }
 
+pub fn tile_of(code: Str) -> Tile { Tile.parse(code) else panic("not a tile") }
+
 pub fn attic_of(code: Str) -> Attic { Attic.parse(code) else panic("not an attic") }
 
 // Makes an attic of any shape out of generated tiles.

@@ -1,0 +1,55 @@
+// The sixteen things that the selected tile could be, to mark or to rule out.
+import ./dial { LeakShape }
+import ./game
+import ./rhythm { Spacing, Tile, leaks_every }
+
+pub var is_ruling_out = false
+
+pub fn choose(tile: Tile) {
+  if @is_ruling_out {
+    rule_out(tile)
+  } else {
+    game.change(sheet => sheet.toggle_mark(game.selected, tile))
+  }
+}
+
+fn rule_out(tile: Tile) {
+  game.change(sheet => sheet.toggle_ruled_out(game.selected, tile))
+}
+
+pub view Chooser() {
+  <div class="chooser" class.ruling-out={@is_ruling_out}>
+    <div class="prompt">
+      <p>
+        if @is_ruling_out {
+          "What can't it be?"
+        } else {
+          "How often does it drip, and from which beat?"
+        }
+      </p>
+      <label><input type="checkbox" role="switch" checked={edit @is_ruling_out}/>"Rule out"</label>
+    </div>
+    for spacing in Spacing.all {
+      <span class="spacing">"every " <b>{spacing.beats}</b></span>
+      for i, tile in leaks_every(spacing) key i { <Choice tile={tile}/> }
+      if spacing == :two { <Choice tile={:dry}/> }
+    }
+  </div>
+}
+
+view Choice(tile: Tile) {
+  live notes = game.sheet.notes(game.selected)
+  live is_ruled_out = @notes.ruled_out.has(tile)
+
+  <button
+    class="choice plain"
+    class.dry={tile == :dry}
+    class.ruled-out={@is_ruled_out}
+    aria-label={if @is_ruled_out { "{tile.describe()}, ruled out" } else { tile.describe() }}
+    aria-pressed={@notes.mark == tile}
+    on.click={choose(tile)}
+    on.contextmenu.prevent={rule_out(tile)}
+  >
+    <LeakShape tile={tile} caption={if tile is :leak(leak) { "{leak.first + 1}" } else { "dry" }}/>
+  </button>
+}

@@ -1,0 +1,45 @@
+// What the player has written down about one attic.
+import json { Json }
+import ./attic { Attic }
+import ./grid { Grid, Spot }
+import ./rhythm { Tile }
+
+// `mark` is what the player takes a tile to be, if they've decided.
+pub type TileNotes { pub readonly mark: Tile? = none, pub readonly ruled_out: List<Tile> = [] }
+  claim if @mark is some(tile) { not @ruled_out.has(tile) }
+
+pub TileNotes is Json
+
+pub type Sheet { tiles: Map<Spot, TileNotes> = Map() }
+
+pub Sheet is Json
+
+pub fn Sheet.new() -> Sheet { Sheet {} }
+
+pub fn Sheet.notes(self, spot: Spot) -> TileNotes { @tiles.get(spot) else TileNotes {} }
+
+// The attic that the marks describe. A tile with no mark counts as dry.
+pub fn Sheet.guess(self, grid: Grid) -> Attic {
+  Attic { grid, tiles: List.filled_by(grid.tile_count(), spot => @notes(spot).mark else Tile.dry) }
+}
+
+// Choosing the mark that a tile already has takes it off.
+pub fn Sheet.toggle_mark(edit self, spot: Spot, tile: Tile) {
+  notes = @notes(spot)
+  mark = if notes.mark == tile { none } else { some(tile) }
+  @write(spot, TileNotes { mark, ruled_out: notes.ruled_out.filter(other => other != tile) })
+}
+
+pub fn Sheet.toggle_ruled_out(edit self, spot: Spot, tile: Tile) {
+  notes = @notes(spot)
+  var ruled_out = notes.ruled_out.filter(other => other != tile)
+  if not notes.ruled_out.has(tile) { ruled_out.push(tile) }
+  @write(spot, TileNotes { mark: if notes.mark == tile { none } else { notes.mark }, ruled_out })
+}
+
+pub fn Sheet.erase(edit self, spot: Spot) { @write(spot, TileNotes {}) }
+
+// Empty notes aren't kept, so a sheet that's been rubbed clean equals a new one.
+fn Sheet.write(edit self, spot: Spot, notes: TileNotes) {
+  if notes == TileNotes {} { _ = @tiles.swap_remove(spot) } else { @tiles[spot] = notes }
+}
