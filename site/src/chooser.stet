@@ -4,6 +4,10 @@ import ./game
 import ./rhythm { Spacing, Tile, leaks_every }
 
 pub var is_ruling_out = false
+var pointed_at: Tile? = none
+
+// The rhythm whose beats are lit on the strips.
+pub live tried = @pointed_at else game.sheet.notes(game.selected).mark else Tile.dry
 
 pub fn choose(tile: Tile) {
   if @is_ruling_out {
@@ -48,6 +52,8 @@ view Choice(tile: Tile) {
     aria-label={if @is_ruled_out { "{tile.describe()}, ruled out" } else { tile.describe() }}
     aria-pressed={@notes.mark == tile}
     on.click={choose(tile)}
+    on.pointerenter={@pointed_at = tile}
+    on.pointerleave={@pointed_at = none}
     on.contextmenu.prevent={rule_out(tile)}
   >
     <LeakShape tile={tile} caption={if tile is :leak(leak) { "{leak.first + 1}" } else { "dry" }}/>

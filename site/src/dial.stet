@@ -24,6 +24,10 @@ pub view PulseMark(pulse: Pulse, x: F64 = 0.0, y: F64 = 0.0) {
   </g>
 }
 
+pub view PulseIcon(pulse: Pulse) {
+  <svg viewBox="-8 -8 16 16" aria-hidden="true"><PulseMark pulse={pulse}/></svg>
+}
+
 // Joining up a leak's drips gives a hexagon, a square, a triangle or a line.
 pub view LeakShape(tile: Tile, caption: Str, detail: Str = "") {
   live corners = tile.drip_beats().map(beat => position(beat, shape_radius))

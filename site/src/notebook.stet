@@ -2,6 +2,7 @@
 import icons { Icon }
 import ./chooser { Chooser }
 import ./game
+import ./strips { Strips }
 
 pub view Notebook() {
   <header>
@@ -15,5 +16,6 @@ pub view Notebook() {
       <Icon name={icons.eraser}/>
     </button>
   </header>
+  <Strips/>
   <Chooser/>
 }

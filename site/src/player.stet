@@ -6,7 +6,7 @@ import ./rhythm { Beat, loop_beats }
 import ./sound { Sound, clue_sounds }
 import ./speaker { Speaker }
 
-pub type Track = clue(Line)
+pub type Track = clue(Line) | guess(Line)
 
 pub var playing: Track? = none
 pub var has_no_sound = false
@@ -14,7 +14,7 @@ pub var has_no_sound = false
 // How many beats of the track came before the one that's being heard.
 var step: Size? = none
 
-pub live line: Line? = if @playing is some(:clue(heard)) { heard } else { none }
+pub live line: Line? = if @playing is some(:clue(heard) | :guess(heard)) { heard } else { none }
 
 pub fn beat_of(track: Track) -> Beat? {
   if @playing != track { return none }
@@ -55,8 +55,10 @@ pub action play(track: Track) {
 
 fn sounds_at(track: Track, position: Size) -> List<Sound> {
   beat = position % loop_beats
-  :clue(heard) = track
-  clue_sounds(game.clue(heard)[beat], beat, preferences.has_metronome)
+  match track {
+    :clue(heard) => clue_sounds(game.clue(heard)[beat], beat, preferences.has_metronome)
+    :guess(heard) => clue_sounds(game.guess.strip(heard)[beat], beat, preferences.has_metronome)
+  }
 }
 
 task stop_on_leaving {

@@ -21,6 +21,11 @@ pub fn ring(tab: BrowserTab, label: Str) -> Text {
   twelve_marks(tab, (beat, pulse) => "#pan-{label} .ring > .{pulse.name}:nth-child({beat})")
 }
 
+// A strip in the notebook, whose beats come after its button.
+pub fn strip(tab: BrowserTab, id: Str) -> Text {
+  twelve_marks(tab, (beat, pulse) => "#{id} > :nth-child({beat + 1}) .{pulse.name}")
+}
+
 fn twelve_marks(tab: BrowserTab, selector: fn(Int, Pulse) -> Text) -> Text {
   var marks = ""
   for beat in 1..=12 {

@@ -1,0 +1,43 @@
+.strip { display: grid; grid-template-columns: 5.9rem repeat(12, minmax(0, 1fr)) }
+.guess { margin-bottom: 0.4rem }
+
+.numbers { color: var(--faint-ink); font-size: 0.72rem; text-align: center }
+.numbers span { border-radius: 6px 6px 0 0 }
+.numbers span:first-child { padding-right: 0.6rem; text-align: right }
+
+.play {
+  display: flex;
+  align-items: center;
+  gap: 0.25rem;
+  min-height: 1.8rem;
+  margin-right: 0.25rem;
+  padding-left: 0.3rem;
+  border-radius: 7px;
+  font-size: 0.82rem;
+  text-transform: capitalize;
+  white-space: nowrap;
+  cursor: pointer;
+}
+
+.play :global(svg) { width: 0.75rem; height: 0.75rem; fill: currentColor }
+.clue .play { font-weight: 700 }
+.play:hover { background: var(--rule) }
+.play[aria-pressed="true"] { background: var(--lamp) }
+
+.cell { display: grid; place-items: center; padding: 0 2px; border-radius: 0 }
+.tried { background: #d3e6ea }
+
+/* A clue is written on dark water, just as it is in its pan. */
+.clue .cell {
+  --single: var(--drop);
+  --crowded: var(--lamp);
+  color: var(--drop);
+  background: #143a50;
+}
+
+.clue .cell:nth-child(2) { border-top-left-radius: 7px }
+.clue .cell:last-child { border-top-right-radius: 7px }
+.clue .tried { background: #2a6585 }
+.guess .cell { border-bottom: 1px solid var(--rule) }
+.cell.extra { --single: white; --crowded: white; background: #c2372a }
+.cell.now { box-shadow: inset 0 0 0 2px #f0a534 }

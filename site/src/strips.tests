@@ -1,0 +1,46 @@
+import test_tabs { css, open_tab, wait }
+import ./listening { FakeSpeaker, beats_played, drip_in, listen }
+import ./reading { mark, strip }
+import ./speaker { Speaker }
+
+with test_tabs, Speaker = FakeSpeaker {}
+
+// The fourth attic's answer is "3@1 4@1 / - 6@3".
+test "the strips are the selected tile's, and play as they're written" {
+  tab = open_tab("/?attic=4")
+  tab.click(css("#tile-A2"))
+  expect strip(tab, "clue-A") == "X..oo.o.oo.."
+  expect listen(tab, "Listen to row A") == "X..oo.o.oo.."
+  expect strip(tab, "clue-2") == "o.o.o...X..."
+  expect listen(tab, "Listen to column 2") == "o.o.o...X..."
+}
+
+test "yours is the mixture of the marks, with each drip too many shown" {
+  tab = open_tab("/?attic=4")
+  mark(tab, "A1", "3@1")
+  mark(tab, "A2", "2@1")
+  expect strip(tab, "guess-A") == "X.ooo.X.ooo."
+  expect listen(tab, "Listen to yours for row A") == "X.ooo.X.ooo."
+  expect strip(tab, "guess-2") == "o.o.o.o.o.o."
+  expect tab.count(css("#guess-A .extra")) == 3
+  expect tab.name_of(css("#guess-A .cell:nth-child(8)")) == "Beat 7: crowded, too many"
+}
+
+test "a mark that's made while yours is playing joins in" {
+  tab = open_tab("/?attic=4")
+  tab.click("Listen to yours for row A")
+  wait(360ms * 3 + 200ms)
+  expect tab.name_of(css(".now")) == "Beat 4: silent"
+  mark(tab, "A1", "2@1")
+  wait(360ms * 4)
+  expect beats_played().map(sounds => drip_in(sounds)).join("") == "....o.o."
+}
+
+test "pointing at a rhythm lights its beats, and otherwise the mark's are lit" {
+  tab = open_tab("/?attic=4")
+  mark(tab, "A1", "6@2")
+  tab.hover("every 4 from beat 3")
+  expect tab.texts(css(".numbers .tried")) == ["3", "7", "11"]
+  tab.hover(css("h1"))
+  expect tab.texts(css(".numbers .tried")) == ["2", "8"]
+}
