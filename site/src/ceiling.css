@@ -36,7 +36,7 @@
 /* A leak leaves a damp patch with a tide mark. */
 .tile.wet {
   color: #124d68;
-  background-image: radial-gradient(closest-side, #b5d8e3, #a3c4cbcc 84%, #8a704966 92%, transparent 96%);
+  background-image: radial-gradient(closest-side, #d3eaf0, #b5d3d9dd 82%, #8a704966 88%, transparent 91%);
 }
 
 .unknown { color: #8a785a; font: italic 34cqw var(--font-heading) }

@@ -33,7 +33,7 @@ view CeilingTile(spot: Spot) {
     match @notes.mark {
       some(:leak(leak)) => <LeakShape
         tile={:leak(leak)}
-        caption="{leak.spacing.beats}"
+        caption="every {leak.spacing.beats}"
         detail="from {leak.first + 1}"
       />
       some(:dry) => <span class="word">"dry"</span>

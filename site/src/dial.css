@@ -10,6 +10,7 @@ polygon { fill-opacity: 0.1; stroke: currentColor; stroke-width: 2; stroke-opaci
 .line { stroke-dasharray: 16 42 16 0 }
 
 text { text-anchor: middle; dominant-baseline: central; font-weight: 700 }
-.caption { font-size: var(--caption-size, 28px) }
-.detailed .caption { font-size: 23px; translate: 0 -5px }
-.detail { font-size: 10.5px }
+.caption { font-size: 28px }
+.detailed text { stroke: #c4e0e8; stroke-width: 3.5; stroke-linejoin: round; paint-order: stroke }
+.detailed .caption { font-size: 15px; translate: 0 -7px }
+.detail { font-size: 13px; font-weight: 400 }

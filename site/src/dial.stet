@@ -40,6 +40,6 @@ pub view LeakShape(tile: Tile, caption: Str, detail: Str = "") {
     />
     for i, (x, y) in @corners key i { <circle class="drip" cx={x} cy={y} r="5.5"/> }
     <text class="caption">{caption}</text>
-    if not detail.is_empty() { <text class="detail" y="11">{detail}</text> }
+    if not detail.is_empty() { <text class="detail" y="9">{detail}</text> }
   </svg>
 }

@@ -13,7 +13,7 @@ test "a mark is drawn on its tile, and ticks the pans that it explains" {
   mark(tab, "B1", "-")
   expect marks(tab) == ["every 3 from beat 1", "unknown", "dry", "unknown"]
   expect tab.attribute(css("#tile-A1 polygon"), "points") == "0,-37 37,0 0,37 -37,0"
-  expect tab.texts(css("#tile-A1 text")) == ["3", "from 1"]
+  expect tab.texts(css("#tile-A1 text")) == ["every 3", "from 1"]
   expect matched_pans(tab) == "1"
   mark(tab, "B2", "6@3")
   expect matched_pans(tab) == "B1"

@@ -8,6 +8,7 @@
 .play {
   display: flex;
   align-items: center;
+  justify-content: start;
   gap: 0.25rem;
   min-height: 1.8rem;
   margin-right: 0.25rem;
