@@ -2,6 +2,7 @@
 import json { Json }
 import router
 import storage
+import extra/undo
 import ./attic { Strip }
 import ./grid { Line, Spot }
 import ./level { Level }
@@ -12,7 +13,9 @@ data Progress { sheets: Map<Text, Sheet> = Map() }
 
 Progress is Json
 
-live progress = storage.slot("progress", Progress {})
+// Another tab's save clears the history, so that Undo can't erase that tab's work.
+live progress = storage.slot("progress", Progress {}, on.outside_change: @history.clear())
+pub var history = undo.History<Sheet>.new()
 
 pub live level = Level.from_id(router.query("attic") else "") else Level.tour(0)
 pub live puzzle = @level.puzzle()
@@ -41,10 +44,30 @@ pub fn select(spot: Spot) { @selection = (@level, spot) }
 pub fn change(make_change: fn(edit Sheet)) {
   var changed = copy @sheet
   make_change(edit changed)
+  if changed == @sheet { return }
+  @history.record(@sheet)
   save(changed)
 }
 
 pub fn erase() { change(it => it.erase(@selected)) }
+
+pub fn start_over() { change(it => it = Sheet()) }
+
+pub fn step_back() {
+  var earlier = copy @sheet
+  if @history.undo(edit earlier) { save(earlier) }
+}
+
+pub fn step_forward() {
+  var later = copy @sheet
+  if @history.redo(edit later) { save(later) }
+}
+
+task forget_history {
+  restart on @level
+
+  @history.clear()
+}
 
 fn save(changed: Sheet) {
   id = @level.id()

@@ -61,3 +61,27 @@ test "saved work that can't be read leaves a blank sheet" {
   mark(tab, "A1", "-")
   expect marks(tab) == ["dry", "unknown", "unknown", "unknown"]
 }
+
+test "marks and starting over can be undone and redone" {
+  tab = open_tab("/?attic=4")
+  tab.click("Start over")
+  expect tab.is_disabled("Undo") and tab.is_disabled("Redo")
+  mark(tab, "A1", "-")
+  mark(tab, "B2", "-")
+  tab.double_click("Start over")
+  expect marks(tab) == ["unknown", "unknown", "unknown", "unknown"]
+  tab.click("Undo")
+  tab.click("Undo")
+  expect marks(tab) == ["dry", "unknown", "unknown", "unknown"]
+  tab.click("Redo")
+  tab.reload()
+  expect marks(tab) == ["dry", "unknown", "unknown", "dry"]
+}
+
+test "Undo can't erase another tab's work" {
+  (first, second) = (open_tab("/?attic=4"), open_tab("/?attic=4"))
+  mark(first, "A1", "-")
+  mark(second, "A2", "-")
+  expect marks(first) == ["dry", "dry", "unknown", "unknown"]
+  expect first.is_disabled("Undo") and second.is_enabled("Undo")
+}
