@@ -1,4 +1,5 @@
 // A ceiling of tiles, and the clues that its pans give.
+import json { Json }
 import ./grid { Grid, Line, Side }
 import ./rhythm { Beat, Tile, loop_beats }
 
@@ -8,6 +9,8 @@ pub table Pulse | fewest_drips: Int {
   single        | 1
   crowded       | 2
 }
+
+pub Pulse is Json
 
 pub type Strip = List<Pulse> where it.size == loop_beats
 

@@ -6,6 +6,7 @@ import extra/undo
 import ./attic { Strip }
 import ./grid { Line, Spot }
 import ./level { Level }
+import ./preferences
 import ./sheet { Sheet }
 
 // The sheets are kept by their levels' ids.
@@ -36,6 +37,11 @@ pub live selected_lines = [@grid.row_of(@selected), @grid.column_of(@selected)]
 
 // This is the one source of what a pan plays and what its strip shows.
 pub fn clue(line: Line) -> Strip { @puzzle.answer.strip(line) }
+
+// Someone who plays by ear sees only what they've jotted down themselves.
+pub fn written(line: Line) -> Strip {
+  if preferences.shows_strips { clue(line) } else { @sheet.jotted(line) }
+}
 
 pub fn is_matched(line: Line) -> Bool { @guess.strip(line) == clue(line) }
 

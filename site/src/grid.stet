@@ -1,4 +1,5 @@
 // The shape of a ceiling, and the names of its rows, columns and tiles.
+import json { Json }
 
 pub type Side = Int where 2 <= it <= 4
 
@@ -6,6 +7,8 @@ pub type Side = Int where 2 <= it <= 4
 pub type Spot = Size
 
 pub type Line = row(Size) | column(Size)
+
+pub Line is Json
 
 pub data Grid { rows: Side, columns: Side }
 

@@ -10,7 +10,7 @@ const ring_radius = 29.0
 
 pub view Pan(line: Line) {
   live is_playing = player.playing == :clue(line)
-  live strip = game.clue(line)
+  live strip = game.written(line)
 
   <button
     class="pan plain"

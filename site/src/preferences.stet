@@ -10,17 +10,27 @@ pub table Tempo | title: Str | beat_length: Duration {
 
 Tempo is Json
 
-data Preferences { has_metronome: Bool = true, tempo: Tempo = :steady }
+data Preferences { shows_strips: Bool = true, has_metronome: Bool = true, tempo: Tempo = :steady }
 
 Preferences is Json
 
 live saved = storage.slot("preferences", Preferences {})
 
+pub live shows_strips = @saved.value.shows_strips
 pub live has_metronome = @saved.value.has_metronome
 pub live tempo = @saved.value.tempo
 
 pub view Controls() {
   <div class="controls">
+    <label>
+      <input
+        type="checkbox"
+        role="switch"
+        checked={@shows_strips}
+        on.change={@saved.change(it => it.shows_strips = checked)}
+      />
+      "Written strips"
+    </label>
     <label>
       <input
         type="checkbox"

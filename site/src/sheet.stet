@@ -1,8 +1,8 @@
 // What the player has written down about one attic.
 import json { Json }
-import ./attic { Attic }
-import ./grid { Grid, Spot }
-import ./rhythm { Tile }
+import ./attic { Attic, Pulse, Strip }
+import ./grid { Grid, Line, Spot }
+import ./rhythm { Beat, Tile, loop_beats }
 
 // `mark` is what the player takes a tile to be, if they've decided.
 pub type TileNotes { pub readonly mark: Tile? = none, pub readonly ruled_out: List<Tile> = [] }
@@ -10,7 +10,12 @@ pub type TileNotes { pub readonly mark: Tile? = none, pub readonly ruled_out: Li
 
 pub TileNotes is Json
 
-pub type Sheet { tiles: Map<Spot, TileNotes> = Map() }
+// What someone who plays by ear thinks that they heard.
+pub data Jot { line: Line, beat: Beat, pulse: Pulse }
+
+pub Jot is Json
+
+pub type Sheet { tiles: Map<Spot, TileNotes> = Map(), jots: List<Jot> = [] }
 
 pub Sheet is Json
 
@@ -42,4 +47,24 @@ pub fn Sheet.erase(edit self, spot: Spot) { @write(spot, TileNotes {}) }
 // Empty notes aren't kept, so a sheet that's been rubbed clean equals a new one.
 fn Sheet.write(edit self, spot: Spot, notes: TileNotes) {
   if notes == TileNotes {} { _ = @tiles.swap_remove(spot) } else { @tiles[spot] = notes }
+}
+
+pub fn Sheet.jotted(self, line: Line) -> Strip {
+  var strip = List.filled(loop_beats, Pulse.silent)
+  for jot in @jots {
+    if jot.line == line { strip[jot.beat] = jot.pulse }
+  }
+
+  strip
+}
+
+// Turns a beat from silent to single, to crowded, and back to silent.
+pub fn Sheet.cycle_jot(edit self, line: Line, beat: Beat) {
+  previous = @jotted(line)[beat]
+  @jots.retain(jot => jot.line != line or jot.beat != beat)
+  match previous {
+    :silent => @jots.push(Jot { line, beat, pulse: :single })
+    :single => @jots.push(Jot { line, beat, pulse: :crowded })
+    :crowded => {}
+  }
 }

@@ -42,3 +42,20 @@
 .guess .cell { border-bottom: 1px solid var(--rule) }
 .cell.extra { --single: white; --crowded: white; background: #c2372a }
 .cell.now { box-shadow: inset 0 0 0 2px #f0a534 }
+
+/* These beats are the player's to fill in, so they look like empty boxes. */
+.clue button.cell { min-width: 0; border-right: 1px solid var(--paper); cursor: pointer }
+.clue button.cell:hover { background: #2a6585 }
+
+.legend {
+  display: flex;
+  flex-wrap: wrap;
+  justify-content: end;
+  gap: 0 0.7rem;
+  margin: 0;
+  color: var(--faint-ink);
+  font-size: 0.75rem;
+}
+
+.legend em { margin-right: auto }
+.legend span { display: grid; grid-template-columns: 1rem auto; align-items: center; gap: 2px }

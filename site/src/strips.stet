@@ -6,6 +6,7 @@ import ./dial { PulseIcon }
 import ./game
 import ./grid { Line }
 import ./player { Track }
+import ./preferences
 import ./rhythm { Beat, all_beats }
 
 pub view Strips() {
@@ -20,7 +21,15 @@ pub view Strips() {
       <ClueStrip line={line}/>
       <GuessStrip line={line}/>
     }
+    <Legend/>
   </div>
+}
+
+view Legend() {
+  <p class="legend">
+    if not preferences.shows_strips { <em>"Tap a beat to jot what you hear."</em> }
+    for pulse in Pulse.all { <span><PulseIcon pulse={pulse}/>{pulse.name}</span> }
+  </p>
 }
 
 view ClueStrip(line: Line) {
@@ -28,8 +37,12 @@ view ClueStrip(line: Line) {
     <PlayButton track={:clue(line)} label="Listen to {line.describe()}">
       {line.describe()}
     </PlayButton>
-    for beat, pulse in game.clue(line) key beat {
-      <Cell track={:clue(line)} beat={beat} pulse={pulse}/>
+    for beat, pulse in game.written(line) key beat {
+      if preferences.shows_strips {
+        <Cell track={:clue(line)} beat={beat} pulse={pulse}/>
+      } else {
+        <JotCell line={line} beat={beat} pulse={pulse}/>
+      }
     }
   </div>
 }
@@ -41,7 +54,12 @@ view GuessStrip(line: Line) {
     </PlayButton>
     for beat, pulse in game.guess.strip(line) key beat {
       is_extra = pulse.fewest_drips > game.clue(line)[beat].fewest_drips
-      <Cell track={:guess(line)} beat={beat} pulse={pulse} is_extra={is_extra}/>
+      <Cell
+        track={:guess(line)}
+        beat={beat}
+        pulse={pulse}
+        is_extra={is_extra and preferences.shows_strips}
+      />
     }
   </div>
 }
@@ -57,6 +75,18 @@ view PlayButton(track: Track, label: Str, children: view()) {
   >
     <Icon name={if @is_playing { icons.square } else { icons.play }}/>
     children()
+  </button>
+}
+
+view JotCell(line: Line, beat: Beat, pulse: Pulse) {
+  <button
+    class="cell plain"
+    class.now={player.beat_of(:clue(line)) == beat}
+    class.tried={chooser.tried.drips_on(beat)}
+    aria-label="Your note for beat {beat + 1} of {line.describe()}: {pulse.name}"
+    on.click={game.change(sheet => sheet.cycle_jot(line, beat))}
+  >
+    <PulseIcon pulse={pulse}/>
   </button>
 }
 

@@ -1,6 +1,6 @@
 import test_tabs { css, open_tab, wait }
 import ./listening { FakeSpeaker, beats_played, drip_in, listen }
-import ./reading { mark, strip }
+import ./reading { mark, ring, strip }
 import ./speaker { Speaker }
 
 with test_tabs, Speaker = FakeSpeaker {}
@@ -43,4 +43,31 @@ test "pointing at a rhythm lights its beats, and otherwise the mark's are lit" {
   expect tab.texts(css(".numbers .tried")) == ["3", "7", "11"]
   tab.hover(css("h1"))
   expect tab.texts(css(".numbers .tried")) == ["2", "8"]
+}
+
+test "with the strips off, a clue is heard but no beat of it is shown" {
+  tab = open_tab("/?attic=4")
+  tab.click("Written strips")
+  mark(tab, "A1", "2@2")
+  expect listen(tab, "Play row A") == "X..oo.o.oo.."
+  wait(200ms)
+  expect strip(tab, "clue-A") == "............" and ring(tab, "A") == "............"
+  expect tab.count(css(".extra, .ripple.crowded")) == 0
+  tab.click("Written strips")
+  expect tab.count(css("#guess-A .extra")) == 4 and tab.count(css(".ripple.crowded")) == 1
+}
+
+test "what's jotted by ear is kept, and changes neither the sound nor the real strip" {
+  tab = open_tab("/?attic=4")
+  tab.click("Written strips")
+  for (beat, clicks) in [(2, 1), (3, 2), (4, 3)] {
+    for _ in 0..clicks { tab.click(css("#clue-A > :nth-child({beat + 1})")) }
+  }
+
+  tab.reload()
+  expect strip(tab, "clue-A") == ".oX........." and ring(tab, "A") == ".oX........."
+  expect strip(tab, "clue-1") == "............"
+  expect listen(tab, "Play row A") == "X..oo.o.oo.."
+  tab.click("Written strips")
+  expect strip(tab, "clue-A") == "X..oo.o.oo.."
 }
