@@ -9,7 +9,7 @@ pub type Level = tour(StopIndex) | fresh(weather: Weather, seed: u32)
 
 pub fn Level.puzzle(self) -> Puzzle {
   match self {
-    :tour(index) => tour.stops[index].puzzle
+    :tour(index) => tour.stops[index].puzzle()
     :fresh(weather, seed) => weather.puzzle(seed)
   }
 }

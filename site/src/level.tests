@@ -13,7 +13,7 @@ fn has_crowded_beat(index: StopIndex) -> Bool {
 }
 
 test "the tour's lessons are true of its attics" {
-  expect tour.stops.map(stop => stop.puzzle.answer.leak_count())
+  expect tour.stops.map(stop => stop.puzzle().answer.leak_count())
     == [1, 2, 3, 3, 4, 5, 6, 9, 7, 9, 9, 11]
   expect not has_crowded_beat(each(0, 1, 2))
   expect has_crowded_beat(3)

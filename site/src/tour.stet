@@ -2,9 +2,8 @@
 import ./attic { Attic }
 import ./puzzle { Puzzle }
 
-pub data Stop { title: Text, lesson: Text, puzzle: Puzzle }
+pub data Stop { title: Text, lesson: Text, answer: Attic }
 
-// These are worked out when the page is built, so an unfair attic can't be published.
 pub const stops: List<Stop> = [
   stop(
     "First Drop",
@@ -70,6 +69,9 @@ pub const stops: List<Stop> = [
 
 fn stop(title: Str, code: Str, lesson: Str) -> Stop {
   answer = Attic.parse(code) else panic("an attic of the tour is miswritten")
-  puzzle = Puzzle.from_answer(answer) else panic("an attic of the tour can't be worked out")
-  Stop { title, lesson, puzzle }
+  Stop { title, lesson, answer }
+}
+
+pub fn Stop.puzzle(self) -> Puzzle {
+  Puzzle.from_answer(@answer) else panic("an attic of the tour can't be worked out")
 }
