@@ -1,5 +1,6 @@
 import widgets/tooltips
 import ./ceiling { Ceiling }
+import ./finale { Finale }
 import ./game
 import ./house { House }
 import ./notebook { Notebook }
@@ -25,7 +26,9 @@ view Page() {
           <preferences.Controls/>
         </House>
       </div>
-      <section class="paper light" aria-label="Notebook"><Notebook/></section>
+      <section class="paper light" aria-label="Notebook">
+        if game.is_solved { <Finale/> } else { <Notebook/> }
+      </section>
     </main>
     <tooltips.Tooltips/>
   </div>

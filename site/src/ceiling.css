@@ -41,3 +41,25 @@
 
 .unknown { color: #8a785a; font: italic 34cqw var(--font-heading) }
 .word { color: #54493a; font: italic 24cqw var(--font-heading) }
+
+/* Once the attic is solved, each leak has a brass pan of its own, and the dry tiles fade back. */
+.solved .tile { background-color: #24170e; box-shadow: none; transition: background-color 900ms }
+.solved .tile.sounding { background-color: #5d3f29 }
+.solved .name,
+.solved .word { color: #a38e6f }
+
+.solved .tile.wet {
+  --halo: #ffe3a3;
+  color: #5a320c;
+  background-image: radial-gradient(closest-side, #fff0c4, #f0bb5e 62%, #c4842f 84%, #ffe1a0 88%, #8a5518 93%, transparent 95%);
+}
+
+.struck { position: absolute; inset: 4%; z-index: 1; border: 3px solid white; border-radius: 50%; pointer-events: none }
+
+@media (prefers-reduced-motion: no-preference) {
+  .struck { background: #fffa; box-shadow: 0 0 28px 8px var(--lamp); animation: ring 210ms ease-in forwards }
+}
+
+@keyframes ring {
+  to { scale: 1.2; opacity: 0 }
+}

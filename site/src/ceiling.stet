@@ -4,10 +4,15 @@ import ./game
 import ./grid { Spot }
 import ./pan { Pan }
 import ./player
-import ./rhythm { all_tiles }
+import ./rhythm { Tile, all_tiles }
 
 pub view Ceiling() {
-  <div class="ceiling" style.--across={game.grid.columns + 1} style.--down={game.grid.rows + 1}>
+  <div
+    class="ceiling"
+    class.solved={game.is_solved}
+    style.--across={game.grid.columns + 1}
+    style.--down={game.grid.rows + 1}
+  >
     for row in 0..game.grid.rows {
       for spot in game.grid.spots_in(:row(row)) { <CeilingTile spot={spot}/> }
       <Pan line={:row(row)}/>
@@ -19,18 +24,22 @@ pub view Ceiling() {
 view CeilingTile(spot: Spot) {
   live name = game.grid.name_of(spot)
   live notes = game.sheet.notes(spot)
+  live mark = if game.is_solved { some(@notes.mark else Tile.dry) } else { @notes.mark }
 
   <button
     class="tile plain"
-    class.wet={@notes.mark is some(:leak(_))}
+    class.wet={@mark is some(:leak(_))}
     class.sounding={player.line is some(line) and game.grid.spots_in(line).has(spot)}
     id="tile-{@name}"
-    aria-label="{@name}: {@notes.mark?.describe() else "unknown"}"
+    aria-label="{@name}: {@mark?.describe() else "unknown"}"
     aria-current={spot == game.selected}
     on.click={game.select(spot)}
   >
     <span class="name">{@name}</span>
-    match @notes.mark {
+    if player.struck.any(note => note.spot == spot) {
+      <span key={player.step else 0} class="struck"></span>
+    }
+    match @mark {
       some(:leak(leak)) => <LeakShape
         tile={:leak(leak)}
         caption="every {leak.spacing.beats}"

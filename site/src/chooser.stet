@@ -22,6 +22,14 @@ fn rule_out(tile: Tile) {
 }
 
 pub view Chooser() {
+  // A choice that's removed from under the pointer never hears it leave.
+  task start_afresh {
+    restart on game.level
+
+    @pointed_at = none
+    @is_ruling_out = false
+  }
+
   <div class="chooser" class.ruling-out={@is_ruling_out}>
     <div class="prompt">
       <p>

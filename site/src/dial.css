@@ -11,6 +11,6 @@ polygon { fill-opacity: 0.1; stroke: currentColor; stroke-width: 2; stroke-opaci
 
 text { text-anchor: middle; dominant-baseline: central; font-weight: 700 }
 .caption { font-size: 28px }
-.detailed text { stroke: #c4e0e8; stroke-width: 3.5; stroke-linejoin: round; paint-order: stroke }
+.detailed text { stroke: var(--halo, #c4e0e8); stroke-width: 3.5; stroke-linejoin: round; paint-order: stroke }
 .detailed .caption { font-size: 15px; translate: 0 -7px }
 .detail { font-size: 13px; font-weight: 400 }

@@ -6,6 +6,7 @@ import extra/undo
 import ./attic { Strip }
 import ./grid { Line, Spot }
 import ./level { Level }
+import ./player
 import ./preferences
 import ./sheet { Sheet }
 
@@ -23,6 +24,7 @@ pub live puzzle = @level.puzzle()
 pub live grid = @puzzle.answer.grid
 pub live sheet = @progress.value.sheets.get(@level.id()) else Sheet()
 pub live guess = @sheet.guess(@grid)
+pub live is_solved = @puzzle.is_solved_by(@guess)
 
 // A selection belongs to its level, since the next one may have fewer tiles.
 var selection: (Level, Spot)? = none
@@ -80,4 +82,9 @@ fn save(changed: Sheet) {
   @progress.change(it => {
     if changed == Sheet() { _ = it.sheets.swap_remove(id) } else { it.sheets[id] = changed }
   })
+
+  if @is_solved {
+    player.play(:piece)
+    Window.focus("finale")
+  }
 }

@@ -1,20 +1,35 @@
 // What's playing, and which beat it has reached.
 import ./game
 import ./grid { Line }
+import ./piece { Bar, Note }
 import ./preferences
 import ./rhythm { Beat, loop_beats }
 import ./sound { Sound, clue_sounds }
 import ./speaker { Speaker }
 
-pub type Track = clue(Line) | guess(Line)
+const piece_beat_length = 190ms
+
+pub type Track = clue(Line) | guess(Line) | piece
 
 pub var playing: Track? = none
 pub var has_no_sound = false
 
 // How many beats of the track came before the one that's being heard.
-var step: Size? = none
+pub var step: Size? = none
 
 pub live line: Line? = if @playing is some(:clue(heard) | :guess(heard)) { heard } else { none }
+
+pub live bar: Bar? = if @playing == :piece and @step is some(at) {
+  Bar.of(at / loop_beats)
+} else {
+  none
+}
+
+pub live struck: List<Note> = if @playing == :piece and @step is some(at) {
+  notes_at(at) else []
+} else {
+  []
+}
 
 pub fn beat_of(track: Track) -> Beat? {
   if @playing != track { return none }
@@ -39,9 +54,9 @@ pub action play(track: Track) {
   @has_no_sound = await Speaker.wake() is not :ready
 
   var due = Clock.monotonic(), next: Size = 0
-  loop {
-    length = preferences.tempo.beat_length
-    if not @has_no_sound { Speaker.play(sounds_at(track, next), length.ms()) }
+  while sounds_at(track, next) is some(sounds) {
+    length = if track == :piece { piece_beat_length } else { preferences.tempo.beat_length }
+    if not @has_no_sound { Speaker.play(sounds, length.ms()) }
     await sleep(speaker.lead)
     @step = next
     next += 1
@@ -51,14 +66,28 @@ pub action play(track: Track) {
     due = max(due + length, now)
     await sleep(due - now)
   }
+
+  @playing = none
 }
 
-fn sounds_at(track: Track, position: Size) -> List<Sound> {
+// A pan loops for ever, but there's nothing after the piece's last bar.
+fn sounds_at(track: Track, position: Size) -> List<Sound>? {
   beat = position % loop_beats
   match track {
     :clue(heard) => clue_sounds(game.clue(heard)[beat], beat, preferences.has_metronome)
     :guess(heard) => clue_sounds(game.guess.strip(heard)[beat], beat, preferences.has_metronome)
+    :piece => (try notes_at(position)).map(note => Sound.tuned(note.pitch))
   }
+}
+
+fn notes_at(position: Size) -> List<Note>? {
+  piece.notes(game.guess, try Bar.of(position / loop_beats), position % loop_beats)
+}
+
+task stop_when_unsolved {
+  run while @playing == :piece and not game.is_solved
+
+  stop()
 }
 
 task stop_on_leaving {

@@ -1,0 +1,66 @@
+import test_tabs { BrowserTab, css, open_tab, wait }
+import ./listening { FakeSpeaker, beats_played }
+import ./reading { mark, marks, strip }
+import ./speaker { Speaker }
+
+with test_tabs, Speaker = FakeSpeaker {}
+
+fn solve_fourth_attic() -> BrowserTab {
+  tab = open_tab("/?attic=4")
+  mark(tab, "A1", "3@1")
+  mark(tab, "A2", "4@1")
+  mark(tab, "B2", "6@4")
+  expect not tab.is_visible("Every leak is found.")
+  mark(tab, "B2", "6@3")
+  expect tab.is_visible("Every leak is found.")
+  tab
+}
+
+test "the score has each leak's own rhythm, with the tune on top" {
+  tab = solve_fourth_attic()
+  expect tab.is_visible("Splash, for 3 tuned pans")
+  expect tab.texts(css(".voice"))
+    == ["A1 every 3 from beat 1", "A2 every 4 from beat 1", "B2 every 6 from beat 3"]
+  expect strip(tab, "stave-A1") == "o..o..o..o.."
+  expect strip(tab, "stave-B2") == "..o.....o..."
+}
+
+test "the piece starts by itself, brings the pans in, and ends after eight bars" {
+  tab = solve_fourth_attic()
+  wait(1m)
+  bars = beats_played().chunks(12).map(bar => bar.map(sounds => "{sounds.size}").join(""))
+  expect bars == ["100100100100", "200110101100"] + List.filled(6, Text("201110102100"))
+  expect beats_played().all(sounds => sounds.all(sound => sound is :tuned(_)))
+  expect tab.is_visible("Play it")
+}
+
+test "the pans that are struck light up" {
+  tab = solve_fourth_attic()
+  wait(100ms)
+  expect tab.texts(css(".tile:has(.struck) .name")) == ["A1"]
+  expect tab.texts(css(".waiting b")) == ["A2", "B2"]
+  wait(190ms * 32)
+  expect tab.is_visible("Bar 3 of 8")
+  expect tab.texts(css(".tile:has(.struck) .name")) == ["A2", "B2"]
+}
+
+test "a solved attic stays solved after a reload, and waits to be played" {
+  tab = solve_fourth_attic()
+  tab.reload()
+  played = beats_played().size
+  wait(2s)
+  expect beats_played().size == played
+  tab.click("Play it")
+  expect beats_played().size == played + 1
+}
+
+test "starting over in the middle of the piece stops it" {
+  tab = solve_fourth_attic()
+  wait(1s)
+  tab.click("Start over")
+  played = beats_played().size
+  wait(2s)
+  expect beats_played().size == played
+  expect marks(tab) == ["unknown", "unknown", "unknown", "unknown"]
+  expect tab.count(css(".tried")) == 0
+}
