@@ -55,3 +55,17 @@ body::after {
   body::before,
   body::after { animation: none }
 }
+
+dialog.sheet-of-paper {
+  display: grid;
+  gap: 0.75rem;
+  width: min(38rem, 100vw - 1rem);
+  max-width: none;
+  color: var(--ink);
+  background: var(--paper);
+
+  > * { margin: 0 }
+  > header { display: flex; align-items: center; justify-content: space-between }
+  h2 { font: 700 1.5rem var(--font-heading) }
+  h3 { font: 700 1.15rem var(--font-heading) }
+}

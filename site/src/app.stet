@@ -1,9 +1,11 @@
+import icons { Icon }
 import widgets/tooltips
 import ./ceiling { Ceiling }
 import ./finale { Finale }
 import ./game
 import ./house { House }
 import ./notebook { Notebook }
+import ./picker { Picker }
 import ./player
 import ./preferences
 import ./speaker { Speaker, WebAudio }
@@ -11,8 +13,15 @@ import ./speaker { Speaker, WebAudio }
 with Speaker = WebAudio {}
 
 view Page() {
+  var is_picking = false
+
   <div class="page dark">
-    <header><h1>"Pans Under the Roof"</h1></header>
+    <header>
+      <h1>"Pans Under the Roof"</h1>
+      <button class="ghost" on.click={@is_picking = true}>
+        <Icon name={icons.house}/>"Attics"
+      </button>
+    </header>
     <main>
       <p class="lesson">{game.level.lesson()}</p>
       <div class="scene">
@@ -30,6 +39,7 @@ view Page() {
         if game.is_solved { <Finale/> } else { <Notebook/> }
       </section>
     </main>
+    if @is_picking { <Picker on.close={@is_picking = false}/> }
     <tooltips.Tooltips/>
   </div>
 }

@@ -25,3 +25,4 @@ h2 { margin: 0; font: italic 700 1.6rem / 1.25 var(--font-heading); outline: non
 .bar { margin: 0; color: var(--faint-ink); font-size: 0.85rem; text-align: center }
 footer { display: flex; flex-wrap: wrap; gap: 0.4rem; margin-top: 0.4rem }
 footer > :first-child { min-width: 6rem }
+footer .primary { margin-left: auto }

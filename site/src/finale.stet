@@ -1,5 +1,6 @@
 // Takes the notebook's place once the attic is solved, and shows the score of its piece.
 import icons { Icon }
+import ./address
 import ./dial { PulseIcon }
 import ./game
 import ./grid { Spot }
@@ -39,6 +40,9 @@ pub view Finale() {
       }
     </button>
     <button class="ghost" on.click={game.start_over()}>"Start over"</button>
+    <button class="primary" on.click={address.open_next()}>
+      "Next attic" <Icon name={icons.arrow_right}/>
+    </button>
   </footer>
 }
 

@@ -1,8 +1,8 @@
 // The puzzle that's being played, and the player's work on it.
 import json { Json }
-import router
 import storage
 import extra/undo
+import ./address
 import ./attic { Strip }
 import ./grid { Line, Spot }
 import ./level { Level }
@@ -10,8 +10,8 @@ import ./player
 import ./preferences
 import ./sheet { Sheet }
 
-// The sheets are kept by their levels' ids.
-data Progress { sheets: Map<Text, Sheet> = Map() }
+// Levels are named here by their ids.
+data Progress { sheets: Map<Text, Sheet> = Map(), solved: List<Text> = [] }
 
 Progress is Json
 
@@ -19,7 +19,7 @@ Progress is Json
 live progress = storage.slot("progress", Progress {}, on.outside_change: @history.clear())
 pub var history = undo.History<Sheet>.new()
 
-pub live level = Level.from_id(router.query("attic") else "") else Level.tour(0)
+pub live level = address.level
 pub live puzzle = @level.puzzle()
 pub live grid = @puzzle.answer.grid
 pub live sheet = @progress.value.sheets.get(@level.id()) else Sheet()
@@ -46,6 +46,8 @@ pub fn written(line: Line) -> Strip {
 }
 
 pub fn is_matched(line: Line) -> Bool { @guess.strip(line) == clue(line) }
+
+pub fn was_ever_solved(other: Level) -> Bool { @progress.value.solved.has(other.id()) }
 
 pub fn select(spot: Spot) { @selection = (@level, spot) }
 
@@ -79,11 +81,13 @@ task forget_history {
 
 fn save(changed: Sheet) {
   id = @level.id()
+  is_win = @puzzle.is_solved_by(changed.guess(@grid))
   @progress.change(it => {
+    if is_win and not it.solved.has(id) { it.solved.push(id) }
     if changed == Sheet() { _ = it.sheets.swap_remove(id) } else { it.sheets[id] = changed }
   })
 
-  if @is_solved {
+  if is_win {
     player.play(:piece)
     Window.focus("finale")
   }

@@ -1,11 +1,17 @@
 // Helpers that mark tiles as a player would, and read the page's drawings back.
 import test_tabs { BrowserTab, css, role }
-import ./attic { Pulse }
+import ./attic { Attic, Pulse }
 import ./samples { symbol, tile_of }
 
 pub fn mark(tab: BrowserTab, name: Str, code: Str) {
   tab.click(css("#tile-{name}"))
   tab.click(role(:button, tile_of(code).describe()))
+}
+
+pub fn solve(tab: BrowserTab, answer: Attic) {
+  for spot, tile in answer.tiles {
+    if tile != :dry { mark(tab, answer.grid.name_of(spot), tile.code()) }
+  }
 }
 
 // What each tile is marked as. Its label begins with its name, as in "A1: dry".
