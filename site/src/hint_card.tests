@@ -1,0 +1,44 @@
+import test_tabs { css, open_tab }
+import ./listening { FakeSpeaker }
+import ./reading { mark, marks }
+import ./speaker { Speaker }
+
+with test_tabs, Speaker = FakeSpeaker {}
+
+test "a hint explains a tile, and fills it in only when it's asked to" {
+  // The answer is "3@1 4@1 / - 6@3".
+  tab = open_tab("/?attic=4")
+  tab.double_click("Hint")
+  expect tab.is_visible("Tile B1") and marks(tab)[2] == "unknown"
+  expect tab.texts(css(".hint p"))
+    == ["No rhythm fits between the silences of row B and column 1, so B1 is dry."]
+  tab.click("Fill in B1 for me")
+  expect marks(tab)[2] == "dry" and tab.count(css(".hint")) == 0
+
+  tab.click("Hint")
+  tab.right_click(css(".choice.dry"))
+  expect tab.texts(css(".hint p")) == [
+    "The silences of row A and column 2 leave 2 options for A2: dry, or every 4 from beat 1. Without a drip from A2, beat 1 of row A can't be crowded. Only one option fits.",
+  ]
+  tab.click("Hide the hint")
+  expect tab.count(css(".hint")) == 0
+}
+
+test "a hint about a mistake goes for good once that's mended" {
+  tab = open_tab("/?attic=4")
+  mark(tab, "B2", "6@2")
+  tab.click("Hint")
+  expect tab.is_visible("Listen again: B2 isn't every 6 from beat 2.")
+  mark(tab, "B2", "6@3")
+  mark(tab, "B2", "6@4")
+  expect tab.count(css(".hint")) == 0
+}
+
+test "a hint doesn't follow the player to another attic" {
+  tab = open_tab("/?attic=12")
+  mark(tab, "D4", "2@1")
+  tab.click("Hint")
+  tab.click("Attics")
+  tab.click("1. First Drop")
+  expect tab.count(css(".hint")) == 0
+}
