@@ -3,7 +3,9 @@ import widgets/tooltips
 import ./ceiling { Ceiling }
 import ./finale { Finale }
 import ./game
+import ./help { Help }
 import ./house { House }
+import ./keys
 import ./notebook { Notebook }
 import ./picker { Picker }
 import ./player
@@ -14,12 +16,16 @@ with Speaker = WebAudio {}
 
 view Page() {
   var is_picking = false
+  var shows_help = false
 
-  <div class="page dark">
+  <div class="page dark" on.keydown={keys.press(event)}>
     <header>
       <h1>"Pans Under the Roof"</h1>
       <button class="ghost" on.click={@is_picking = true}>
         <Icon name={icons.house}/>"Attics"
+      </button>
+      <button class="ghost" aria-label="How to play" on.click={@shows_help = true}>
+        <Icon name={icons.circle_question_mark}/><span class="wide-only">"How to play"</span>
       </button>
     </header>
     <main>
@@ -40,6 +46,7 @@ view Page() {
       </section>
     </main>
     if @is_picking { <Picker on.close={@is_picking = false}/> }
+    if @shows_help { <Help on.close={@shows_help = false}/> }
     <tooltips.Tooltips/>
   </div>
 }

@@ -3,22 +3,14 @@ import ./dial { LeakShape }
 import ./game
 import ./rhythm { Spacing, Tile, leaks_every }
 
-pub var is_ruling_out = false
+var is_ruling_out = false
 var pointed_at: Tile? = none
 
 // The rhythm whose beats are lit on the strips.
 pub live tried = @pointed_at else game.sheet.notes(game.selected).mark else Tile.dry
 
-pub fn choose(tile: Tile) {
-  if @is_ruling_out {
-    rule_out(tile)
-  } else {
-    game.change(sheet => sheet.toggle_mark(game.selected, tile))
-  }
-}
-
-fn rule_out(tile: Tile) {
-  game.change(sheet => sheet.toggle_ruled_out(game.selected, tile))
+fn choose(tile: Tile) {
+  if @is_ruling_out { game.toggle_ruled_out(tile) } else { game.toggle_mark(tile) }
 }
 
 pub view Chooser() {
@@ -62,7 +54,7 @@ view Choice(tile: Tile) {
     on.click={choose(tile)}
     on.pointerenter={@pointed_at = tile}
     on.pointerleave={@pointed_at = none}
-    on.contextmenu.prevent={rule_out(tile)}
+    on.contextmenu.prevent={game.toggle_ruled_out(tile)}
   >
     <LeakShape tile={tile} caption={if tile is :leak(leak) { "{leak.first + 1}" } else { "dry" }}/>
   </button>

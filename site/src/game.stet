@@ -8,6 +8,7 @@ import ./grid { Line, Spot }
 import ./level { Level }
 import ./player
 import ./preferences
+import ./rhythm { Tile }
 import ./sheet { Sheet }
 
 // Levels are named here by their ids.
@@ -58,6 +59,10 @@ pub fn change(make_change: fn(edit Sheet)) {
   @history.record(@sheet)
   save(changed)
 }
+
+pub fn toggle_mark(tile: Tile) { change(it => it.toggle_mark(@selected, tile)) }
+
+pub fn toggle_ruled_out(tile: Tile) { change(it => it.toggle_ruled_out(@selected, tile)) }
 
 pub fn erase() { change(it => it.erase(@selected)) }
 

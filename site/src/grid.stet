@@ -43,6 +43,13 @@ pub fn Grid.nearest_in(self, line: Line, spot: Spot) -> Spot {
   }
 }
 
+// A move stops at the edge.
+pub fn Grid.moved(self, spot: Spot, down: Int, across: Int) -> Spot {
+  row = (spot / @columns + down).clamp(0, @rows - 1)
+  column = (spot % @columns + across).clamp(0, @columns - 1)
+  row * @columns + column
+}
+
 // A tile is named by its row and its column, as in "B3".
 pub fn Grid.name_of(self, spot: Spot) -> Text { @row_of(spot).label() + @column_of(spot).label() }
 

@@ -36,7 +36,7 @@ fn is_open(given: Hint) -> Bool {
 
 fn fill_in(spot: Spot) {
   game.select(spot)
-  game.change(sheet => sheet.toggle_mark(spot, game.puzzle.answer.tiles[spot]))
+  game.toggle_mark(game.puzzle.answer.tiles[spot])
 }
 
 pub view HintCard() {

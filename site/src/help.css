@@ -1,0 +1,19 @@
+.example {
+  --single: var(--drop);
+  --crowded: var(--lamp);
+  padding: 0.5rem 0.9rem;
+  border-radius: 10px;
+  color: var(--drop);
+  background: #143a50;
+}
+
+.example div {
+  display: grid;
+  grid-template-columns: 8.5rem repeat(12, minmax(0, 1fr));
+  align-items: center;
+  padding-block: 0.2rem;
+  font-size: 0.85rem;
+}
+
+#mixture { border-top: 1px solid #fff4; color: white; font-weight: 700 }
+p { color: inherit }

@@ -1,0 +1,52 @@
+// The dialog that explains the game.
+import icons { Icon }
+import widgets/dialog
+import widgets/shortcuts
+import ./attic { Attic }
+import ./dial { PulseIcon }
+import ./grid { Line }
+import ./keys
+
+// Each column has one of the top row's two leaks.
+const example = Attic.parse("3@1 4@3 / - -") else panic("the example is miswritten")
+
+pub view Help(on.close) {
+  <dialog.Dialog class="light sheet-of-paper" aria-label="How to play" on.close={on.close()}>
+    <header>
+      <h2>"How to play"</h2>
+      <button class="ghost icon" aria-label="Close" on.click={on.close()}>
+        <Icon name={icons.x}/>
+      </button>
+    </header>
+    <p>
+      "Each ceiling tile is dry, or drips every 2, 3, 4 or 6 beats. Click a pan to hear its whole "
+      "row or column, over a loop of twelve beats. One drip is a " <b>"plink"</b> ". Two or more "
+      "at once are a " <b>"splash"</b> ", and you can't tell how many."
+    </p>
+    <div class="example">
+      <ExampleStrip id="first-leak" label="every 3 from beat 1" line={:column(0)}/>
+      <ExampleStrip id="second-leak" label="every 4 from beat 3" line={:column(1)}/>
+      <ExampleStrip id="mixture" label="both in one pan" line={:row(0)}/>
+    </div>
+    <p>
+      "Pick a tile, and choose its rhythm. Pans and rhythms read like clocks, with beat 1 at the "
+      "top. A pan gets a green check when your marks sound just like it. Check them all, and the attic "
+      "plays its own piece of music. You needn't mark the dry tiles, and you never need to guess."
+    </p>
+    <p>"For a real test, turn off " <b>"Written strips"</b> " and play by ear."</p>
+    <details>
+      <summary>"Keyboard"</summary>
+      <p>"Press a number again to start its leak a beat later."</p>
+      <shortcuts.Sheet commands={keys.commands}/>
+    </details>
+  </dialog.Dialog>
+}
+
+view ExampleStrip(id: HtmlName, label: Str, line: Line) {
+  strip = example.strip(line)
+
+  <div id={id} role="img" aria-label="{label}: {strip.map(pulse => pulse.name).join(", ")}">
+    <span>{label}</span>
+    for beat, pulse in strip key beat { <PulseIcon pulse={pulse}/> }
+  </div>
+}

@@ -1,0 +1,76 @@
+// The keyboard's shortcuts.
+import page
+import widgets/shortcuts { Command }
+import ./game
+import ./hint_card
+import ./player
+import ./rhythm { Leak, Spacing, Tile }
+
+pub type Action =
+  | move(down: Int, across: Int)
+  | play_row
+  | play_column
+  | stop
+  | next_leak(Spacing)
+  | dry
+  | erase
+  | hint
+  | undo
+  | redo
+
+const anytime: List<Command<Action>> = [
+  Command { id: :move(-1, 0), label: "The tile above", keys: "up" },
+  Command { id: :move(1, 0), label: "The tile below", keys: "down" },
+  Command { id: :move(0, -1), label: "The tile to the left", keys: "left" },
+  Command { id: :move(0, 1), label: "The tile to the right", keys: "right" },
+  Command { id: :play_row, label: "Play its row", keys: "r" },
+  Command { id: :play_column, label: "Play its column", keys: "c" },
+  Command { id: :stop, label: "Stop the sound", keys: "escape" },
+  Command { id: :undo, label: "Undo", keys: "mod+z" },
+  Command { id: :redo, label: "Redo", keys: "mod+shift+z" },
+]
+
+pub const commands: List<Command<Action>> = anytime + until_solved
+
+const until_solved: List<Command<Action>> = [
+  Command { id: :next_leak(:two), label: "Every 2 beats", keys: "2" },
+  Command { id: :next_leak(:three), label: "Every 3 beats", keys: "3" },
+  Command { id: :next_leak(:four), label: "Every 4 beats", keys: "4" },
+  Command { id: :next_leak(:six), label: "Every 6 beats", keys: "6" },
+  Command { id: :dry, label: "Dry", keys: "d" },
+  Command { id: :erase, label: "Erase the tile", keys: "backspace" },
+  Command { id: :hint, label: "Hint", keys: "h" },
+]
+
+var listener = shortcuts.Listener()
+
+pub fn press(event: KeyEvent) {
+  chosen = @listener.press(event, if game.is_solved { anytime } else { commands }) else return
+  match chosen {
+    :move(down, across) => move(down, across)
+    :play_row => player.toggle(:clue(game.grid.row_of(game.selected)))
+    :play_column => player.toggle(:clue(game.grid.column_of(game.selected)))
+    :stop => player.stop()
+    :next_leak(spacing) => game.toggle_mark(next_leak(spacing))
+    :dry => game.toggle_mark(:dry)
+    :erase => game.erase()
+    :hint => hint_card.ask()
+    :undo => game.step_back()
+    :redo => game.step_forward()
+  }
+}
+
+fn move(down: Int, across: Int) {
+  game.select(game.grid.moved(game.selected, down, across))
+  Window.focus("tile-{game.grid.name_of(game.selected)}")
+}
+
+// Each press of a spacing's key starts the leak one beat later.
+fn next_leak(spacing: Spacing) -> Tile {
+  first = match game.sheet.notes(game.selected).mark {
+    some(:leak(leak)) if leak.spacing == spacing => (leak.first + 1) % spacing.beats
+    else => 0
+  }
+
+  :leak(Leak { spacing, first })
+}

@@ -1,0 +1,38 @@
+import test_tabs { css, open_tab }
+import ./listening { FakeSpeaker }
+import ./reading { marks, strip }
+import ./speaker { Speaker }
+
+with test_tabs, Speaker = FakeSpeaker {}
+
+test "an attic can be solved from the keyboard, and stray keys then leave it solved" {
+  // The answer is "- 3@2 / 6@4 -".
+  tab = open_tab("/?attic=2")
+  for key in "d right 3 3 down left 2 6 6 6 6".words() { tab.press(key) }
+  for key in "6 d backspace h".words() { tab.press(key) }
+  expect tab.is_visible("Every leak is found.")
+  tab.press("ctrl+z")
+  expect marks(tab) == ["dry", "every 3 from beat 2", "every 6 from beat 3", "unknown"]
+}
+
+test "the arrows stop at the edges, and R and C play the tile's lines" {
+  tab = open_tab("/?attic=5")
+  for key in "up left right right right down down r".words() { tab.press(key) }
+  expect tab.is_focused(css("#tile-B3"))
+  expect tab.texts(css(".sounding .name")) == ["B1", "B2", "B3"]
+  tab.press("c")
+  expect tab.texts(css(".sounding .name")) == ["A3", "B3"]
+  tab.press("escape")
+  expect tab.count(css(".sounding")) == 0
+}
+
+test "the help's example adds up, and keys don't reach the attic behind it" {
+  tab = open_tab("/")
+  tab.click("How to play")
+  expect strip(tab, "first-leak") == "o..o..o..o.."
+  expect strip(tab, "second-leak") == "..o...o...o."
+  expect strip(tab, "mixture") == "o.oo..X..oo."
+  tab.press("2")
+  tab.press("escape")
+  expect marks(tab)[0] == "unknown"
+}
