@@ -19,6 +19,7 @@
   --copper: #d88b4f;
   --rust: #a8481a;
   --moss: #2f7d4f;
+  --deep-water: #143a50;
   background: var(--night);
 }
 
@@ -54,6 +55,13 @@ body::after {
 @media (prefers-reduced-motion: reduce) {
   body::before,
   body::after { animation: none }
+}
+
+/* The look's gray buttons are too cold for paper. */
+.light button:not(.plain, .ghost, .primary) {
+  background: #ecd9ae;
+
+  &:hover { background: var(--lamp) }
 }
 
 dialog.sheet-of-paper {

@@ -17,7 +17,11 @@ main {
   margin-top: 0.5rem;
 }
 
-.lesson { margin: 0; color: #dbe7f5; font: 1.1rem / 1.35 var(--font-heading) }
+.lesson { margin: 0; color: #dbe7f5; font: 1.1rem / 1.35 var(--font-heading); outline: none }
+
+/* On a phone the floor's controls go last, which brings the notebook closer to the tiles. */
+.scene { display: contents }
+.floor { order: 1; padding: 0.6rem; border-radius: 10px; background: #25180f }
 
 .paper {
   display: grid;
@@ -32,6 +36,7 @@ main {
 
 @media (min-width: 58rem) {
   main { grid-template: auto 1fr / minmax(0, 40rem) 29rem; align-items: start }
-  .scene { grid-area: 1 / 1 / 3 }
+  .scene { display: block; grid-area: 1 / 1 / 3 }
+  .floor { margin-inline: 3.125%; border-radius: 0 0 10px 10px; box-shadow: 0 18px 30px -8px #0009 }
   .lesson { margin-top: 0.25rem }
 }

@@ -29,7 +29,13 @@ view Page() {
       </button>
     </header>
     <main>
-      <p class="lesson">{game.level.lesson()}</p>
+      <p class="lesson" id="lesson" tabindex="-1">
+        if game.is_solved {
+          "Now each leak has a pan of its own, and each pan has a voice. Let the rain play."
+        } else {
+          {game.level.lesson()}
+        }
+      </p>
       <div class="scene">
         <House>
           <Ceiling/>
@@ -38,8 +44,8 @@ view Page() {
               "This browser isn't playing sound. The written strips give the same clues."
             </p>
           }
-          <preferences.Controls/>
         </House>
+        <div class="floor"><preferences.Controls/></div>
       </div>
       <section class="paper light" aria-label="Notebook">
         if game.is_solved { <Finale/> } else { <Notebook/> }

@@ -1,5 +1,6 @@
 import test_tabs { css, open_tab }
-import ./reading { ring }
+import ./reading { ring, solve }
+import ./tour
 
 with test_tabs
 
@@ -18,4 +19,21 @@ test "each pan shows the mixture of its own line" {
 test "an address that names no attic opens the first" {
   tab = open_tab(each("/", "/?attic=13", "/?attic=hail-1", "/?attic=99999999999999999999"))
   expect tab.is_visible("First Drop")
+}
+
+test "the largest attic and its score fit a small phone" {
+  set_time_limit(120s)
+  tab = open_tab("/?attic=12")
+  tab.resize(340, 700)
+  expect not tab.overflows_horizontally(css("html, .paper"))
+  solve(tab, tour.stops[11].answer)
+  expect not tab.overflows_horizontally(css("html, .paper"))
+  tab.click("Next attic")
+  expect tab.bounding_box(css(".lesson")).y >= 0.0
+}
+
+test "clicking about at random breaks nothing" {
+  set_time_limit(120s)
+  tab = open_tab(each("/?attic=1", "/?attic=9"))
+  tab.run_random_steps(80)
 }

@@ -23,9 +23,9 @@
 
 .name {
   position: absolute;
-  inset: 3px auto auto 5px;
+  inset: 2px auto auto 4px;
   color: #54493a;
-  font-size: clamp(0.55rem, 1.6vw, 0.7rem);
+  font-size: clamp(0.5rem, 12cqw, 0.8rem);
   font-weight: 600;
 }
 
@@ -35,6 +35,9 @@
 
 /* A leak leaves a damp patch with a tide mark. */
 .tile.wet {
+  padding: 4%;
+  background-origin: content-box;
+  background-repeat: no-repeat;
   color: #124d68;
   background-image: radial-gradient(closest-side, #d3eaf0, #b5d3d9dd 82%, #8a704966 88%, transparent 91%);
 }

@@ -1,4 +1,5 @@
 // The tiles, with a pan to the right of each row and below each column.
+import ./cat { Cat }
 import ./dial { LeakShape }
 import ./game
 import ./grid { Spot }
@@ -18,6 +19,7 @@ pub view Ceiling() {
       <Pan line={:row(row)}/>
     }
     for column in 0..game.grid.columns { <Pan line={:column(column)}/> }
+    <Cat is_awake={player.playing == :piece}/>
   </div>
 }
 

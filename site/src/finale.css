@@ -7,7 +7,7 @@ h2 { margin: 0; font: italic 700 1.6rem / 1.25 var(--font-heading); outline: non
   padding: 0.6rem 0.7rem;
   border-radius: 10px;
   color: var(--drop);
-  background: #143a50;
+  background: var(--deep-water);
 }
 
 .stave {

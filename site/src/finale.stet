@@ -40,7 +40,13 @@ pub view Finale() {
       }
     </button>
     <button class="ghost" on.click={game.start_over()}>"Start over"</button>
-    <button class="primary" on.click={address.open_next()}>
+    <button
+      class="primary"
+      on.click={
+        address.open_next()
+        Window.focus("lesson")
+      }
+    >
       "Next attic" <Icon name={icons.arrow_right}/>
     </button>
   </footer>

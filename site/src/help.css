@@ -4,7 +4,7 @@
   padding: 0.5rem 0.9rem;
   border-radius: 10px;
   color: var(--drop);
-  background: #143a50;
+  background: var(--deep-water);
 }
 
 .example div {

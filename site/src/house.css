@@ -21,12 +21,11 @@ h2 { margin: 0; color: var(--paper); font: 700 5.2cqw / 1.2 var(--font-heading) 
   display: grid;
   gap: 0.9rem;
   margin-inline: 3.125%;
-  padding: 0.75rem 3.5cqw 0;
-  border-radius: 0 0 10px 10px;
+  padding: 1.8cqw 3.5cqw 2.2cqw;
+  border-bottom: 4px solid #5d3f29;
   background:
     radial-gradient(closest-side, #ffb65c38, transparent),
     linear-gradient(var(--timber), transparent 30%),
     repeating-linear-gradient(90deg, transparent 0 58px, #0003 58px 60px),
     var(--timber);
-  box-shadow: 0 24px 30px -12px #0009;
 }

@@ -17,7 +17,7 @@ svg {
 
 .handles { fill: none; stroke: #b46f39; stroke-width: 4 }
 .rim { fill: var(--copper); stroke: #f3bd8a; stroke-width: 1.2 }
-.water { fill: #143a50; stroke: #7a431e; stroke-width: 1.5 }
+.water { fill: var(--deep-water); stroke: #7a431e; stroke-width: 1.5 }
 
 text {
   fill: var(--paper);

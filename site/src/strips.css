@@ -33,7 +33,7 @@
   --single: var(--drop);
   --crowded: var(--lamp);
   color: var(--drop);
-  background: #143a50;
+  background: var(--deep-water);
 }
 
 .clue .cell:nth-child(2) { border-top-left-radius: 7px }

@@ -8,7 +8,7 @@ pub const stops: List<Stop> = [
   stop(
     "First Drop",
     "- 4@1 / - -",
-    "A leak drips into two pans: its row's and its column's. Play the pans, find the tile where the two noisy ones cross, and give it their rhythm.",
+    "One of these ceiling tiles is leaking. Click each pan to hear its row or column. Pick the tile where the two noisy ones cross, and choose the rhythm that you heard.",
   ),
   stop(
     "Off the Beat",
