@@ -1,5 +1,4 @@
 // Which level is open. It's in the page's address, so that Back works and a link can share it.
-import page
 import router
 import storage
 import time

@@ -1,5 +1,4 @@
 // The keyboard's shortcuts.
-import page
 import widgets/shortcuts { Command }
 import ./game
 import ./hint_card

@@ -85,3 +85,11 @@ test "Undo can't erase another tab's work" {
   expect marks(first) == ["dry", "dry", "unknown", "unknown"]
   expect first.is_disabled("Undo") and second.is_enabled("Undo")
 }
+
+test "an attic can still be solved when nothing can be saved" {
+  tab = open_tab("/?attic=2")
+  tab.set_storage_full(true)
+  mark(tab, "A2", "3@2")
+  mark(tab, "B1", "6@4")
+  expect tab.is_visible("Every leak is found.")
+}
