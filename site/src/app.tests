@@ -14,6 +14,8 @@ test "each pan shows the mixture of its own line" {
   expect ring(tab, "1") == ".o...o...o.."
   expect ring(tab, "2") == "..o.....o..."
   expect ring(tab, "3") == "X.ooo.X.ooo."
+  expect tab.attribute(css("#pan-A .ring > :nth-child(1)"), "transform") == "translate(0 -29)"
+  expect tab.attribute(css("#pan-A .ring > :nth-child(4)"), "transform") == "translate(29 0)"
 }
 
 test "an address that names no attic opens the first" {

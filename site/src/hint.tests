@@ -39,3 +39,12 @@ test "each kind of reason has its own words" {
   reason = Deduction { spot: 0, line: :row(0), beat, drips }
   expect explain_reason(attic_of("3@1 4@1 / - 6@3"), reason) == words
 }
+
+test "a hint builds on the player's marks" {
+  // These leaks could swap corners, so the clues alone settle nothing.
+  answer = attic_of("4@1 - / - 4@1")
+  var sheet = Sheet()
+  expect find(answer, sheet) is none
+  sheet.toggle_mark(0, tile_of("4@1"))
+  expect find(answer, sheet)?.spot() == 1
+}

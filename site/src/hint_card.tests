@@ -42,3 +42,11 @@ test "a hint doesn't follow the player to another attic" {
   tab.click("1. First Drop")
   expect tab.count(css(".hint")) == 0
 }
+
+test "a hint fills in its own tile, even after another has been selected" {
+  tab = open_tab("/?attic=4")
+  tab.click("Hint")
+  tab.click(css("#tile-A2"))
+  tab.click("Fill in B1 for me")
+  expect marks(tab) == ["unknown", "unknown", "dry", "unknown"]
+}

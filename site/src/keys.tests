@@ -36,3 +36,9 @@ test "the help's example adds up, and keys don't reach the attic behind it" {
   tab.press("escape")
   expect marks(tab)[0] == "unknown"
 }
+
+test "a number comes round to beat 1 again, and Backspace erases just one tile" {
+  tab = open_tab("/?attic=2")
+  for key in "2 2 2 right 4 backspace".words() { tab.press(key) }
+  expect marks(tab) == ["every 2 from beat 1", "unknown", "unknown", "unknown"]
+}

@@ -53,6 +53,8 @@ test "the page opens where it was left, and another tab doesn't move it" {
 test "a fresh attic's address brings a friend to the same one" {
   tab = open_tab("/")
   tab.click("Attics")
+  expect tab.texts(css(".weathers small"))
+    == ["3 × 3, 4 leaks", "3 × 3, 6 leaks", "4 × 4, 9 leaks", "4 × 4, 12 leaks"]
   tab.click(role(:button, "Drizzle"))
   level = Level.from_id(tab.address().replace("/?attic=", "")) else panic("no level")
   friend = open_tab(tab.address(), browser: "friend")
