@@ -22,7 +22,7 @@ It's written in Stet, whose pages are experimental. It has only been tried in Ch
 | A tile is dry, or drips every 2, 3, 4 or 6 beats. | A dry tile never drips. A leak starts on its first beat and keeps its spacing all the way round the loop (`rhythm`). | That those are the four spacings. |
 | A clue says only silent, single or crowded. | Those mean no drips, one, and two or more among a line's tiles (`attic`). | Which tiles make up each row and column. |
 | The sound and the strip come from the same counts. | A single beat is given one plink, a crowded beat one splash, and a silent beat neither. On any beat, two attics are given the same sounds exactly when their strips agree there (`sound`). | That the page plays and draws the right line's strip. |
-| No puzzle depends on finer differences in loudness. | No other attic has the same clues as a puzzle's answer, and a guess wins exactly when it is that answer (`puzzle`, `solver`). | That a plink and a splash differ in pitch, with about the same energy. |
+| No puzzle depends on finer differences in loudness. | No other attic of its size has the same clues as a puzzle's answer, and a guess wins exactly when it is that answer (`puzzle`, `solver`). | That a plink and a splash differ in pitch, with about the same energy. |
 | The solved attic is the piece. | Every note is a real drip, and from the third bar on every drip is a note (`piece`). | The pitches, the tuning and the playing. |
 
 A solver that never guesses checks each attic every time it's made into a puzzle, and refuses it unless the clues settle every tile. The proof is that whatever it accepts has one answer. It's only tested that it accepts the tour's attics, and that the search for a fresh attic ends.

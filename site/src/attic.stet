@@ -42,6 +42,13 @@ pub fn Attic.strip(self, line: Line) -> Strip {
 
 // Whether no pan can tell the two attics apart.
 pub fn Attic.sounds_like(self, other: Attic) -> Bool {
+  // It can't be stricter than the pulses, or a puzzle might hide a second answer behind it.
+  spec has_same_pulses = every line: Line {
+    every beat: Beat { @pulse(line, beat) == other.pulse(line, beat) }
+  }
+
+  claim if @grid == other.grid and has_same_pulses { result }
+
   @grid == other.grid and @grid.lines().all(line => @strip(line) == other.strip(line))
 }
 
