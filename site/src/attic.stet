@@ -16,8 +16,20 @@ pub type Strip = List<Pulse> where it.size == loop_beats
 
 pub data Attic { grid: Grid, tiles: List<Tile> } where tiles.size == grid.tile_count()
 
+spec fn Attic.drips_at(self, row: Int, column: Int, beat: Beat) -> Bool {
+  @tiles.get(@grid.spot_at(row, column)) is some(tile) and tile.drips_on(beat)
+}
+
 // This is private so that nothing can be drawn or played from a count finer than a Pulse.
 fn Attic.drip_count(self, line: Line, beat: Beat) -> Int {
+  claim if line is :row(row) and row < @grid.rows {
+    result == range_list(0, @grid.columns).count(column => @drips_at(row, column, beat))
+  }
+
+  claim if line is :column(column) and column < @grid.columns {
+    result == range_list(0, @grid.rows).count(row => @drips_at(row, column, beat))
+  }
+
   @grid.spots_in(line).count(spot => @tiles[spot].drips_on(beat))
 }
 
@@ -42,12 +54,12 @@ pub fn Attic.strip(self, line: Line) -> Strip {
 
 // Whether no pan can tell the two attics apart.
 pub fn Attic.sounds_like(self, other: Attic) -> Bool {
-  // It can't be stricter than the pulses, or a puzzle might hide a second answer behind it.
+  // If it were stricter than the pulses, a puzzle might hide a second answer behind it.
   spec has_same_pulses = every line: Line {
     every beat: Beat { @pulse(line, beat) == other.pulse(line, beat) }
   }
 
-  claim if @grid == other.grid and has_same_pulses { result }
+  claim result == (@grid == other.grid and has_same_pulses)
 
   @grid == other.grid and @grid.lines().all(line => @strip(line) == other.strip(line))
 }

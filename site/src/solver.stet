@@ -39,6 +39,22 @@ pub fn Options.new(grid: Grid) -> Options {
   Options { grid, tiles: List.filled(grid.tile_count(), all_tiles) }
 }
 
+// A pan gets at least the drips that must fall into it, and at most those that may.
+proof fn pulse_is_bounded(options: Options, attic: Attic, line: Line, spot: Spot, beat: Beat) {
+  require options.allows(attic) and attic.grid.spots_in(line).has(spot)
+
+  spec spots = attic.grid.spots_in(line)
+  spec tiles = options.tiles
+  spec fewest = spots.count(other => other != spot and tiles[other].all(it => it.drips_on(beat)))
+  spec most = spots.count(other => other != spot and tiles[other].any(it => it.drips_on(beat)))
+  spec own = if attic.tiles[spot].drips_on(beat) { 1 } else { 0 }
+  spec pulse = attic.pulse(line, beat)
+  claim pulse.fewest_drips <= most + own
+  claim pulse == :crowded or pulse.fewest_drips >= fewest + own
+
+  prove fewest + own <= spots.count(other => attic.tiles[other].drips_on(beat)) <= most + own
+}
+
 // Compares a beat's clue with the fewest and the most drips that the line's other tiles can add.
 fn Options.deduce(self, clue: Clue, spot: Spot, beat: Beat) -> Deduction? {
   proved require @grid.spots_in(clue.line).has(spot)
@@ -52,6 +68,15 @@ fn Options.deduce(self, clue: Clue, spot: Spot, beat: Beat) -> Deduction? {
   fewest = spots.count(other => other != spot and @tiles[other].all(tile => tile.drips_on(beat)))
   most = spots.count(other => other != spot and @tiles[other].any(tile => tile.drips_on(beat)))
   pulse = clue.strip[beat]
+  prove every attic: Attic {
+    if @allows(attic) and attic.strip(clue.line) == clue.strip {
+      own = if attic.tiles[spot].drips_on(beat) { 1 } else { 0 }
+      pulse.fewest_drips <= most + own and (pulse == :crowded or pulse.fewest_drips >= fewest + own)
+    }
+  } by {
+    if @allows(attic) { pulse_is_bounded(self, attic, clue.line, spot, beat) }
+  }
+
   if most < pulse.fewest_drips {
     return Deduction { spot, line: clue.line, beat, drips: true }
   }
