@@ -30,11 +30,15 @@ const harmonies = [
 // The leaks from the lowest pan to the highest. Slow leaks make the bass, and the quickest has the
 // tune.
 pub fn voices(attic: Attic) -> List<Spot> {
+  claim result.size == attic.leak_count()
   claim every spot in result { spot < attic.tiles.size }
   claim every spot, tile in attic.tiles { result.has(spot) == (tile != :dry) }
+  claim every spot: Spot { result.count(other => other == spot) <= 1 }
 
   var spots = List<Spot>()
   for spot, tile in attic.tiles {
+    invariant spots.size <= spot
+
     if tile != :dry { spots.push(spot) }
   }
 
@@ -56,19 +60,63 @@ pub fn notes(attic: Attic, bar: Bar, beat: Beat) -> List<Note> {
     if bar >= 2 and tile.drips_on(beat) { result.any(note => note.spot == spot) }
   }
 
+  // No drip is struck twice.
+  claim every spot: Spot { result.count(note => note.spot == spot) <= 1 }
+
+  // In the opening bars too, a pan that the score shows as playing strikes all of its drips.
+  claim every voice, spot in voices(attic) {
+    result.any(note => note.spot == spot)
+      == (has_joined(voice, voices(attic).size, bar) and attic.tiles[spot].drips_on(beat))
+  }
+
+  claim never panics
+
   spots = voices(attic)
   var struck = List<Note>()
   for voice, spot in spots {
-    invariant every done in spots[..voice] {
-      if bar >= 2 and attic.tiles[done].drips_on(beat) { struck.any(note => note.spot == done) }
+    invariant every other: Spot {
+      struck.count(note => note.spot == other) <= spots[..voice].count(done => done == other)
+    }
+
+    invariant every other_voice, other in spots {
+      struck.any(note => note.spot == other)
+        == (other_voice < voice
+          and has_joined(other_voice, spots.size, bar)
+          and attic.tiles[other].drips_on(beat))
     }
 
     if not has_joined(voice, spots.size, bar) or not attic.tiles[spot].drips_on(beat) { continue }
     earlier_drips = attic.tiles[spot].drip_beats().count(other => other < beat)
+    prove earlier_drips < attic.tiles[spot].drip_beats().size
     struck.push(Note { spot, pitch: pitch_of(voice, spots.size, harmonies[bar], earlier_drips) })
   }
 
   struck
+}
+
+spec fn is_struck(attic: Attic, spot: Spot, bar: Bar, beat: Beat) -> Bool {
+  notes(attic, bar, beat).any(note => note.spot == spot)
+}
+
+pub proof fn no_bar_is_silent(attic: Attic, bar: Bar) {
+  require attic.leak_count() > 0
+  claim any beat: Beat { not notes(attic, bar, beat).is_empty() }
+
+  spec tune = voices(attic)[voices(attic).size - 1]
+  if attic.tiles[tune] is :leak(leak) { prove is_struck(attic, tune, bar, leak.first) }
+}
+
+// A pan that's heard at all in a bar plays its whole rhythm, in that bar and in every later one.
+pub proof fn no_pan_drops_out(
+  attic: Attic,
+  spot: Spot,
+  bar: Bar,
+  beat: Beat,
+  later_bar: Bar,
+  other_beat: Beat,
+) {
+  require is_struck(attic, spot, bar, beat) and bar <= later_bar
+  claim is_struck(attic, spot, later_bar, other_beat) == attic.tiles[spot].drips_on(other_beat)
 }
 
 // A chord's notes make a ladder with four rungs to the octave. The tune moves about at the top, and

@@ -37,7 +37,12 @@ pub fn Tile.drips_on(self, beat: Beat) -> Bool {
   }
 }
 
-pub fn Tile.drip_beats(self) -> List<Beat> { all_beats.filter(beat => @drips_on(beat)) }
+pub fn Tile.drip_beats(self) -> List<Beat> {
+  claim every beat: Beat { result.has(beat) == @drips_on(beat) }
+  claim result.size <= loop_beats / 2
+
+  all_beats.filter(beat => @drips_on(beat))
+}
 
 // A leak starts on its first beat, and keeps its spacing even where the loop comes round.
 pub proof fn leaks_keep_time(leak: Leak, beat: Beat, gap: Beat) {
