@@ -14,6 +14,9 @@ import ./speaker { Speaker, WebAudio }
 
 with Speaker = WebAudio {}
 
+// So the claims of `player.play` are about all that the speaker is ever given.
+claim never uses Speaker.play except [player.play]
+
 view Page() {
   var is_picking = false
   var shows_help = false

@@ -1,6 +1,7 @@
 import test_tabs { BrowserTab, css, open_tab, wait }
 import ./listening { FakeSpeaker, beats_played }
 import ./reading { mark, marks, strip }
+import ./sound { Sound }
 import ./speaker { Speaker }
 
 with test_tabs, Speaker = FakeSpeaker {}
@@ -32,6 +33,14 @@ test "the piece starts by itself, brings the pans in, and ends after eight bars"
   expect bars == ["100100100100", "200110101100"] + List.filled(6, Text("201110102100"))
   expect beats_played().all(sounds => sounds.all(sound => sound is :tuned(_)))
   expect tab.is_visible("Play it")
+}
+
+test "the piece keeps its own tempo, and the speaker is given its pitches" {
+  _ = solve_fourth_attic()
+  wait(190ms * 12 + 100ms)
+  expect Speaker.play.calls.map(call => call.args.length_ms) == List.filled(13, 190)
+  expect beats_played()[0] == [Sound.tuned(74)]
+  expect beats_played()[12] == [Sound.tuned(59), Sound.tuned(81)]
 }
 
 test "the pans that are struck light up" {

@@ -38,7 +38,6 @@ pub live selected: Spot = if @selection is some((owner, spot)) and owner == @lev
 
 pub live selected_lines = [@grid.row_of(@selected), @grid.column_of(@selected)]
 
-// This is the one source of what a pan plays and what its strip shows.
 pub fn clue(line: Line) -> Strip { @puzzle.answer.strip(line) }
 
 // Someone who plays by ear sees only what they've jotted down themselves.

@@ -24,3 +24,7 @@ pub fn listen(tab: BrowserTab, control: Str) -> Text {
 pub fn drip_in(sounds: [Sound]) -> Text {
   if sounds.has(:splash) { "X" } else if sounds.has(:plink) { "o" } else { "." }
 }
+
+pub fn metronome_in(sounds: [Sound]) -> Text {
+  if sounds.has(:knock) { "K" } else if sounds.has(:tick) { "-" } else { "" }
+}

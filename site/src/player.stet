@@ -4,12 +4,10 @@ import ./grid { Line }
 import ./piece { Bar, Note }
 import ./preferences
 import ./rhythm { Beat, loop_beats }
-import ./sound { Sound, clue_sounds }
 import ./speaker { Speaker }
+import ./track { Track, notes_at }
 
 const piece_beat_length = 190ms
-
-pub type Track = clue(Line) | guess(Line) | piece
 
 pub var playing: Track? = none
 pub var has_no_sound = false
@@ -26,7 +24,7 @@ pub live bar: Bar? = if @playing == :piece and @step is some(at) {
 }
 
 pub live struck: List<Note> = if @playing == :piece and @step is some(at) {
-  notes_at(at) else []
+  notes_at(game.guess, at) else []
 } else {
   []
 }
@@ -49,12 +47,20 @@ pub fn stop() {
 pub action play(track: Track) {
   restart if running
 
+  // The speaker is given just what the track chose for this beat.
+  claim before Speaker.play(given, _) {
+    last Track.sounds_at(track, _, _, _, _) returned some(chosen) and chosen == given
+  }
+
+  // The beats are taken in order from the first, with none skipped or repeated.
+  claim before Track.sounds_at(_, position, _, _, _) { position == Track.sounds_at.calls.size }
+
   @playing = track
   @step = none
   @has_no_sound = await Speaker.wake() is not :ready
 
   var due = Clock.monotonic(), next: Size = 0
-  while sounds_at(track, next) is some(sounds) {
+  while track.sounds_at(next, game.puzzle, game.guess, preferences.has_metronome) is some(sounds) {
     length = if track == :piece { piece_beat_length } else { preferences.tempo.beat_length }
     if not @has_no_sound { Speaker.play(sounds, length.ms()) }
     await sleep(speaker.lead)
@@ -68,20 +74,6 @@ pub action play(track: Track) {
   }
 
   @playing = none
-}
-
-// A pan loops for ever, but there's nothing after the piece's last bar.
-fn sounds_at(track: Track, position: Size) -> List<Sound>? {
-  beat = position % loop_beats
-  match track {
-    :clue(heard) => clue_sounds(game.clue(heard)[beat], beat, preferences.has_metronome)
-    :guess(heard) => clue_sounds(game.guess.strip(heard)[beat], beat, preferences.has_metronome)
-    :piece => (try notes_at(position)).map(note => Sound.tuned(note.pitch))
-  }
-}
-
-fn notes_at(position: Size) -> List<Note>? {
-  piece.notes(game.guess, try Bar.of(position / loop_beats), position % loop_beats)
 }
 
 task stop_when_unsolved {

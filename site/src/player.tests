@@ -1,6 +1,7 @@
 import test_tabs { css, open_tab, wait }
-import ./listening { FakeSpeaker, beats_played, drip_in, listen }
-import ./reading { ring }
+import ./listening { FakeSpeaker, beats_played, drip_in, listen, metronome_in }
+import ./reading { mark, ring }
+import ./sound { Sound }
 
 with test_tabs, Speaker = FakeSpeaker {}
 
@@ -39,6 +40,33 @@ test "the metronome knocks on beat 1, and can be turned off in the middle of a l
   tab.click("Metronome")
   wait(360ms)
   expect beats_played() == [[Sound.knock], [Sound.tick], []]
+}
+
+test "a pan and yours both knock on beat 1 of each loop, unless the metronome is off" {
+  control = each(
+    "Play row A",
+    "Listen to column 1",
+    "Listen to yours for row A",
+    "Listen to yours for column 1",
+  )
+  (has_metronome, one_loop) = each((true, "K-----------"), (false, ""))
+  tab = open_tab("/?attic=4")
+  mark(tab, "A1", "2@2")
+  if not has_metronome { tab.click("Metronome") }
+  tab.click(control)
+  wait(360ms * 23 + 200ms)
+  expect beats_played().size == 24
+  expect beats_played().map(sounds => metronome_in(sounds)).join("") == one_loop.repeat(2)
+}
+
+test "going to another attic stops the dripping, and its pans then play its own leaks" {
+  tab = open_tab("/?attic=4")
+  tab.click("Play row A")
+  tab.click("Attics")
+  tab.click("1. First Drop")
+  wait(5s)
+  expect beats_played().size == 1
+  expect listen(tab, "Play row A") == "o...o...o..."
 }
 
 test "the tempo sets the length of a beat, and is remembered" {

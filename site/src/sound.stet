@@ -12,6 +12,10 @@ pub fn clue_sounds(pulse: Pulse, beat: Beat, has_metronome: Bool) -> List<Sound>
   claim result.count(sound => sound == :plink) == (if pulse == :single { 1 } else { 0 })
   claim result.count(sound => sound == :splash) == (if pulse == :crowded { 1 } else { 0 })
 
+  // The metronome knocks on the first beat and ticks on the rest, and there's no other sound.
+  claim result.filter(sound => sound is not (:plink | :splash))
+    == (if not has_metronome { [] } else if beat == 0 { [Sound.knock] } else { [Sound.tick] })
+
   var sounds = List<Sound>()
   if pulse == :single { sounds.push(:plink) }
   if pulse == :crowded { sounds.push(:splash) }

@@ -5,9 +5,10 @@ import ./chooser
 import ./dial { PulseIcon }
 import ./game
 import ./grid { Line }
-import ./player { Track }
+import ./player
 import ./preferences
 import ./rhythm { Beat, all_beats }
+import ./track { Track }
 
 pub view Strips() {
   <div class="strips">

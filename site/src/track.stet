@@ -1,0 +1,62 @@
+// Everything that the page can play, and the sounds of each of its beats.
+import ./attic { Attic }
+import ./grid { Line }
+import ./piece { Bar, Note }
+import ./puzzle { Puzzle }
+import ./rhythm { loop_beats }
+import ./sound { Sound, clue_sounds }
+
+pub type Track = clue(Line) | guess(Line) | piece
+
+// `position` is how many beats came before this one. A pan loops for ever, but there's nothing
+// after the piece's last bar.
+pub fn Track.sounds_at(
+  self,
+  position: Size,
+  puzzle: Puzzle,
+  guess: Attic,
+  has_metronome: Bool,
+) -> List<Sound>? {
+  spec bar = position / 12
+  spec beat_in_bar = position % 12
+
+  // A pan plays the answer's strip, and "yours" the guess's, round and round from beat 1.
+  claim if self is :clue(line) {
+    result == clue_sounds(puzzle.answer.strip(line)[beat_in_bar], beat_in_bar, has_metronome)
+  }
+
+  claim if self is :guess(line) {
+    result == clue_sounds(guess.strip(line)[beat_in_bar], beat_in_bar, has_metronome)
+  }
+
+  // The piece lasts eight bars, and strikes a tuned pan for each of the answer's notes.
+  claim if self == :piece { (result is none) == (bar >= 8) }
+  claim if self == :piece and bar < 8 and puzzle.is_solved_by(guess) {
+    result == piece.notes(puzzle.answer, bar, beat_in_bar).map(note => Sound.tuned(note.pitch))
+  }
+
+  beat = position % loop_beats
+  match self {
+    :clue(line) => clue_sounds(puzzle.answer.strip(line)[beat], beat, has_metronome)
+    :guess(line) => clue_sounds(guess.strip(line)[beat], beat, has_metronome)
+    :piece => (try notes_at(guess, position)).map(note => Sound.tuned(note.pitch))
+  }
+}
+
+pub fn notes_at(attic: Attic, position: Size) -> List<Note>? {
+  piece.notes(attic, try Bar.of(position / loop_beats), position % loop_beats)
+}
+
+// Someone who compares a pan with "yours" by ear hears a difference just where there is one.
+pub proof fn yours_differs_only_where_it_is_wrong(
+  puzzle: Puzzle,
+  guess: Attic,
+  line: Line,
+  position: Size,
+  has_metronome: Bool,
+) {
+  spec pan = Track.clue(line).sounds_at(position, puzzle, guess, has_metronome)
+  spec yours = Track.guess(line).sounds_at(position, puzzle, guess, has_metronome)
+  spec beat = position % 12
+  claim (yours == pan) == (guess.pulse(line, beat) == puzzle.answer.pulse(line, beat))
+}
