@@ -1,7 +1,7 @@
 // Finds the next thing that a stuck player could work out, and the reasons for it.
 import ./attic { Attic }
-import ./grid { Spot }
-import ./rhythm { Tile, all_tiles }
+import ./grid { Spot, each_tile_drips_into_two_pans }
+import ./rhythm { Beat, Tile, all_tiles }
 import ./sheet { Sheet }
 import ./solver { Deduction, Options, clues_of }
 
@@ -17,7 +17,46 @@ pub fn Hint.spot(self) -> Spot {
   }
 }
 
+spec fn breaks_a_silence(answer: Attic, spot: Spot, tile: Tile) -> Bool {
+  any beat: Beat {
+    tile.drips_on(beat)
+      and (answer.pulse(answer.grid.row_of(spot), beat) == :silent
+        or answer.pulse(answer.grid.column_of(spot), beat) == :silent)
+  }
+}
+
+proof fn the_answer_keeps_its_silences(answer: Attic, spot: Spot) {
+  require spot < answer.tiles.size
+  claim not breaks_a_silence(answer, spot, answer.tiles[spot])
+
+  each_tile_drips_into_two_pans(answer.grid, spot, answer.grid.row_of(spot))
+  each_tile_drips_into_two_pans(answer.grid, spot, answer.grid.column_of(spot))
+  prove answer.grid.spots_in(answer.grid.row_of(spot)).has(spot)
+  prove answer.grid.spots_in(answer.grid.column_of(spot)).has(spot)
+}
+
+// It lists each option that the silences leave, once. Its reasons are true of its own tile, and the
+// only option that they leave is the right one.
+spec fn Lead.is_true_of(self, answer: Attic) -> Bool {
+  @spot < answer.tiles.size
+    and every tile: Tile {
+      @candidates.count(other => other == tile)
+        == (if breaks_a_silence(answer, @spot, tile) { 0 } else { 1 })
+    }
+    and every reason in @reasons { reason.spot == @spot and reason.is_true_of(answer) }
+    and every tile: Tile {
+      (@candidates.has(tile) and @reasons.all(reason => reason.permits(tile)))
+        == (tile == answer.tiles[@spot])
+    }
+}
+
 pub fn is_mistaken(answer: Attic, sheet: Sheet, spot: Spot) -> Bool {
+  // A marked tile is judged by its mark, so a right one is never called wrong.
+  claim match sheet.notes(spot).mark {
+    some(mark) => result == (mark != answer.tiles[spot])
+    none => result == sheet.notes(spot).ruled_out.has(answer.tiles[spot])
+  }
+
   notes = sheet.notes(spot)
   tile = answer.tiles[spot]
   (notes.mark is some(mark) and mark != tile) or notes.ruled_out.has(tile)
@@ -25,6 +64,16 @@ pub fn is_mistaken(answer: Attic, sheet: Sheet, spot: Spot) -> Bool {
 
 // A mistake comes first, since nothing sound can be built on it.
 pub fn find(answer: Attic, sheet: Sheet) -> Hint? {
+  claim if result is some(:mistake(spot)) {
+    spot < answer.tiles.size and is_mistaken(answer, sheet, spot)
+  } else {
+    every spot in 0..answer.tiles.size { not is_mistaken(answer, sheet, spot) }
+  }
+
+  claim if result is some(:lead(lead)) {
+    lead.is_true_of(answer) and sheet.notes(lead.spot).mark is none
+  }
+
   var options = Options(answer.grid)
   var unmarked = List<Spot>()
   for spot in 0..answer.tiles.size {
@@ -41,12 +90,23 @@ pub fn find(answer: Attic, sheet: Sheet) -> Hint? {
 
 // Runs the solver only until it settles one of these tiles.
 fn easiest_lead(answer: Attic, take options: Options, unmarked: [Spot]) -> Lead? {
+  proved require options.allows(answer)
+  claim if result is some(lead) { lead.is_true_of(answer) and unmarked.has(lead.spot) }
+
   clues = clues_of(answer)
   var known = List<Deduction>()
   loop {
+    invariant options.allows(answer)
+    invariant every deduction in known { deduction.is_true_of(answer) }
+
     found = options.deductions(clues)
     if found.is_empty() { return none }
-    for deduction in found { options.apply(deduction) }
+    for deduction in found {
+      invariant options.allows(answer)
+
+      options.apply(deduction)
+    }
+
     known.append(found)
 
     settled = unmarked.filter(spot => options.tiles[spot].size == 1)
@@ -57,20 +117,40 @@ fn easiest_lead(answer: Attic, take options: Options, unmarked: [Spot]) -> Lead?
 
 // To keep the explanation short, each reason is the one that rules out the most.
 fn lead_for(answer: Attic, spot: Spot, known: [Deduction]) -> Lead {
+  proved require spot < answer.tiles.size
+  proved require every deduction in known { deduction.is_true_of(answer) }
+  claim result.spot == spot and result.is_true_of(answer)
+
   candidates = all_tiles.filter(tile => keeps_silences(answer, spot, tile))
+  prove every tile: Tile { all_tiles.count(other => other == tile) == 1 }
+  prove every tile: Tile {
+    candidates.count(other => other == tile)
+      == (if keeps_silences(answer, spot, tile) { 1 } else { 0 })
+  }
+
   relevant = known.filter(deduction => deduction.spot == spot)
   var left = copy candidates, reasons = List<Deduction>()
   while left.size > 1 {
+    invariant every reason in reasons { reason.spot == spot and reason.is_true_of(answer) }
+    invariant every tile: Tile {
+      left.has(tile) == (candidates.has(tile) and reasons.all(reason => reason.permits(tile)))
+    }
+
     best = relevant.min_by(deduction => left.count(tile => deduction.permits(tile)))
     reason = best else panic("a tile was settled for no reason")
     left.retain(tile => reason.permits(tile))
     reasons.push(reason)
   }
 
+  proof the_answer_keeps_its_silences(answer, spot)
+  prove candidates.has(answer.tiles[spot])
+  prove left.has(answer.tiles[spot])
   Lead { spot, candidates, reasons }
 }
 
 fn keeps_silences(answer: Attic, spot: Spot, tile: Tile) -> Bool {
+  claim result == not breaks_a_silence(answer, spot, tile)
+
   lines = [answer.grid.row_of(spot), answer.grid.column_of(spot)]
   tile.drip_beats().all(beat => lines.all(line => answer.pulse(line, beat) != :silent))
 }

@@ -1,5 +1,8 @@
+import ./grid { Grid }
 import ./level { Level }
-import ./samples { attic_of, tile_of }
+import ./rhythm { all_beats }
+import ./samples { attic_from, attic_of, tile_of }
+import ./tour
 
 test "hints alone solve any level, and each one's reasons leave just the right tile" (
   level: Level,
@@ -16,6 +19,77 @@ test "hints alone solve any level, and each one's reasons leave just the right t
 
   expect sheet.guess(answer.grid) == answer
   expect find(answer, sheet) is none
+}
+
+// Every lead that's given to someone who fills in each hint in turn.
+fn leads_through(answer: Attic) -> List<Lead> {
+  var sheet = Sheet(), leads = List<Lead>()
+  while find(answer, sheet) is some(:lead(lead)) {
+    sheet.toggle_mark(lead.spot, answer.tiles[lead.spot])
+    leads.push(lead)
+  }
+
+  leads
+}
+
+// The tiles that could go in a spot without turning any pan's silence into a drip.
+fn quiet_swaps(answer: Attic, spot: Spot) -> List<Tile> {
+  all_tiles.filter(tile => {
+    var swapped = copy answer
+    swapped.tiles[spot] = tile
+    answer.grid.lines().all(
+      line => all_beats.all(
+        beat => answer.pulse(line, beat) != :silent or swapped.pulse(line, beat) == :silent
+      )
+    )
+  })
+}
+
+// Reads a hint's sentences, and holds each against the answer.
+fn expect_true_words(answer: Attic, lead: Lead) {
+  grid = answer.grid
+  name = grid.name_of(lead.spot)
+  silences = "silences of row {name[..1]} and column {name[1..]}"
+  options = quiet_swaps(answer, lead.spot)
+  sentences = lead.explain(answer)
+  if options == [Tile.dry] {
+    expect sentences == ["No rhythm fits between the {silences}, so {name} is dry."]
+    return
+  }
+
+  listed = if options.size > 4 {
+    ""
+  } else {
+    ": " + options.map(tile => tile.describe()).join(", or ")
+  }
+
+  expect sentences[0] == "The {silences} leave {options.size} options for {name}{listed}."
+  expect sentences[1 + lead.reasons.size..] == ["Only one option fits."]
+  for i, reason in lead.reasons {
+    beat = "beat {reason.beat + 1} of {reason.line.describe()}"
+    spots = grid.spots_in(reason.line)
+    dripping = spots.filter(spot => answer.tiles[spot].drips_on(reason.beat))
+    expect spots.has(lead.spot)
+    expect sentences[1 + i] == match (dripping.has(lead.spot), dripping.size) {
+      (true, 1) => "No other tile can make the drip on {beat}."
+      (true, 2) => "Without a drip from {name}, {beat} can't be crowded."
+      (false, 1) => "The one drip on {beat} has to come from another tile."
+      else => panic("nothing about the tile follows from this beat")
+    }
+  }
+}
+
+test "every sentence of every hint on the tour is true" {
+  for stop in tour.stops {
+    leads = leads_through(stop.answer)
+    expect leads.size == stop.answer.tiles.size
+    for lead in leads { expect_true_words(stop.answer, lead) }
+  }
+}
+
+test "every sentence of a hint is true in any attic" (grid: Grid, tiles: [Tile; 16]) {
+  answer = attic_from(grid, tiles)
+  for lead in leads_through(answer) { expect_true_words(answer, lead) }
 }
 
 test "a wrong mark, or the answer ruled out, is pointed out first" {

@@ -34,6 +34,23 @@ test "a hint about a mistake goes for good once that's mended" {
   expect tab.count(css(".hint")) == 0
 }
 
+test "a hint says when the right answer has been ruled out" {
+  tab = open_tab("/?attic=4")
+  tab.right_click("every 3 from beat 1")
+  tab.click(css("#tile-B2"))
+  tab.click("Hint")
+  expect tab.texts(css(".hint p")) == ["Listen again: you've ruled out the right answer for A1."]
+}
+
+test "a hint counts the options that are too many to list" {
+  // The answer is "4@3 2@2 / - 6@5". Both of A2's pans have drips on the even beats and on beat 11,
+  // which leaves room for dry, 2@2, 4@2, 4@4, 6@2, 6@4 and 6@6.
+  tab = open_tab("/?attic=3")
+  for (name, code) in [("A1", "4@3"), ("B1", "-"), ("B2", "6@5")] { mark(tab, name, code) }
+  tab.click("Hint")
+  expect tab.has_text(css(".hint p"), "The silences of row A and column 2 leave 7 options for A2.")
+}
+
 test "a hint doesn't follow the player to another attic" {
   tab = open_tab("/?attic=12")
   mark(tab, "D4", "2@1")

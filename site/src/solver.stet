@@ -25,7 +25,7 @@ pub spec fn Options.allows(self, attic: Attic) -> Bool {
   attic.grid == @grid and every spot in 0..@tiles.size { @tiles[spot].has(attic.tiles[spot]) }
 }
 
-spec fn Deduction.is_true_of(self, attic: Attic) -> Bool {
+pub spec fn Deduction.is_true_of(self, attic: Attic) -> Bool {
   @spot < attic.tiles.size and @permits(attic.tiles[@spot])
 }
 
