@@ -37,7 +37,7 @@ pub fn samples(sound: Sound) -> List<F32> {
     :splash => splash()
     :knock => record(0.16, t => ring(wood, 150.0, t))
     :tick => record(0.03, t => 0.035 * fade(t, 0.004) * sine(2400.0, t))
-    :tuned(pitch) => record(1.8, t => ring(steel_pan, frequency_of(pitch), t))
+    :tuned(pitch) => tuned_pan(frequency_of(pitch))
   }
 }
 
@@ -51,6 +51,38 @@ fn splash() -> List<F32> {
     clang = 0.55 * (ring(saucepan, 370.0, t) + ring(saucepan, 523.0, t))
     clang + 0.5 * fade(t, 0.055) * spray
   })
+}
+
+// The piece may need several new pitches on one beat, and `ring` is too slow to make them in time.
+fn tuned_pan(frequency: F64) -> List<F32> {
+  var resonators = steel_pan.map(partial => Resonator(partial, frequency))
+  record(1.8, _ => {
+    var level = 0.0
+    for edit resonator in resonators { level += resonator.next() }
+    level
+  })
+}
+
+// A fading sine wave, each of whose samples is a weighted sum of the two before.
+data Resonator { level: F64, next_level: F64, weight: F64, next_weight: F64 }
+
+fn Resonator.new(partial: Partial, frequency: F64) -> Resonator {
+  step = 1.0 / F64(sample_rate)
+  angle = tau * frequency * partial.ratio * step
+  kept = fade(step, partial.decay)
+  Resonator {
+    level: 0.0,
+    next_level: partial.gain * kept * angle.sin(),
+    weight: -kept * kept,
+    next_weight: 2.0 * kept * angle.cos(),
+  }
+}
+
+fn Resonator.next(edit self) -> F64 {
+  level = @level
+  @level = @next_level
+  @next_level = @weight * level + @next_weight * @next_level
+  level
 }
 
 // Each end is ramped, since a sound that starts or stops dead has a click.

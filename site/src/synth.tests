@@ -61,6 +61,14 @@ test "the tuned pans are in tune" {
   expect strength(:tuned(pitch), frequency) > 10.0 * strength(:tuned(pitch), frequency * semitone)
 }
 
+test "a tuned pan has the samples of the plain formula" {
+  pitch = each(43..=108)
+  quick = samples(:tuned(pitch))
+  plain = record(1.8, t => ring(steel_pan, frequency_of(pitch), t))
+  expect quick.size == plain.size
+  for i, sample in quick { expect (sample - plain[i]).abs() < 0.000001 }
+}
+
 test "no sound clips or clicks" {
   wave = samples(each(Sound.plink, Sound.splash, Sound.knock, Sound.tick, Sound.tuned(50)))
   expect wave.all(sample => sample.abs() < 0.9)
