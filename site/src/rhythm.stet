@@ -47,6 +47,7 @@ pub fn Tile.drip_beats(self) -> List<Beat> {
 // A leak starts on its first beat, and keeps its spacing even where the loop comes round.
 pub proof fn leaks_keep_time(leak: Leak, beat: Beat, gap: Beat) {
   spec tile = Tile.leak(leak)
+  claim leak.spacing.beats is 2 | 3 | 4 | 6
   claim tile.drips_on(leak.first)
   claim if beat < leak.first { not tile.drips_on(beat) }
   claim if tile.drips_on(beat) {

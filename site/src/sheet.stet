@@ -25,11 +25,19 @@ pub fn Sheet.notes(self, spot: Spot) -> TileNotes { @tiles.get(spot) else TileNo
 
 // The attic that the marks describe. A tile with no mark counts as dry.
 pub fn Sheet.guess(self, grid: Grid) -> Attic {
+  claim result.grid == grid
+  claim every spot, tile in result.tiles {
+    if @notes(spot).mark is some(mark) { tile == mark } else { tile == :dry }
+  }
+
   Attic { grid, tiles: List.filled_by(grid.tile_count(), spot => @notes(spot).mark else Tile.dry) }
 }
 
 // Choosing the mark that a tile already has takes it off.
 pub fn Sheet.toggle_mark(edit self, spot: Spot, tile: Tile) {
+  claim @notes(spot).mark == (if (old self).notes(spot).mark == tile { none } else { some(tile) })
+  claim every other: Spot { other == spot or @notes(other) == (old self).notes(other) }
+
   notes = @notes(spot)
   mark = if notes.mark == tile { none } else { some(tile) }
   @write(spot, TileNotes { mark, ruled_out: notes.ruled_out.filter(other => other != tile) })
