@@ -29,6 +29,7 @@ proof fn the_answer_keeps_its_silences(answer: Attic, spot: Spot) {
   require spot < answer.tiles.size
   claim not breaks_a_silence(answer, spot, answer.tiles[spot])
 
+  // The tile is in its own row and column, so each of its drips is heard in both.
   each_tile_drips_into_two_pans(answer.grid, spot, answer.grid.row_of(spot))
   each_tile_drips_into_two_pans(answer.grid, spot, answer.grid.column_of(spot))
   prove answer.grid.spots_in(answer.grid.row_of(spot)).has(spot)

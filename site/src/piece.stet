@@ -74,10 +74,6 @@ pub fn notes(attic: Attic, bar: Bar, beat: Beat) -> List<Note> {
   spots = voices(attic)
   var struck = List<Note>()
   for voice, spot in spots {
-    invariant every other: Spot {
-      struck.count(note => note.spot == other) <= spots[..voice].count(done => done == other)
-    }
-
     invariant every other_voice, other in spots {
       struck.any(note => note.spot == other)
         == (other_voice < voice
@@ -87,6 +83,8 @@ pub fn notes(attic: Attic, bar: Bar, beat: Beat) -> List<Note> {
 
     if not has_joined(voice, spots.size, bar) or not attic.tiles[spot].drips_on(beat) { continue }
     earlier_drips = attic.tiles[spot].drip_beats().count(other => other < beat)
+
+    // This drip isn't an earlier one, so the tune still has a step for it.
     prove earlier_drips < attic.tiles[spot].drip_beats().size
     struck.push(Note { spot, pitch: pitch_of(voice, spots.size, harmonies[bar], earlier_drips) })
   }
