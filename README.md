@@ -10,24 +10,30 @@ A listening puzzle. Rain is coming through a grid of ceiling tiles, and each row
 
 It's written in Stet, whose pages are experimental. It has only been tried in Chromium.
 
-    stet run --watch    # serves the page
-    stet test           # runs the tests
-    stet prove          # proves the claims
-    stet release        # writes the site to site/dist
+    stet run --watch      # serves the page
+    stet test             # runs the tests
+    stet test --scripts   # also listens to the built page in Chromium
+    stet prove            # proves the claims
+    stet release          # writes the site to site/dist
 
 ## The rules, and what's proved
 
 | Rule | Proved | Only tested |
 |-|-|-|
-| A tile is dry, or drips every 2, 3, 4 or 6 beats. | A dry tile never drips. A leak starts on its first beat and keeps its spacing all the way round the loop (`rhythm`). | That those are the four spacings. |
-| A clue says only silent, single or crowded. | Those mean no drips, one, and two or more among a line's tiles (`attic`). | Which tiles make up each row and column. |
-| The sound and the strip come from the same counts. | A single beat is given one plink, a crowded beat one splash, and a silent beat neither. On any beat, two attics are given the same sounds exactly when their strips agree there (`sound`). | That the page plays and draws the right line's strip. |
-| No puzzle depends on finer differences in loudness. | No other attic of its size has the same clues as a puzzle's answer, and a guess wins exactly when it is that answer (`puzzle`, `solver`). | That a plink and a splash differ in pitch, with about the same energy. |
-| The solved attic is the piece. | Every note is a real drip, and from the third bar on every drip is a note (`piece`). | The pitches, the tuning and the playing. |
+| A tile is dry, or drips every 2, 3, 4 or 6 beats. | A dry tile never drips. A leak has one of those spacings, starts on its first beat and keeps its spacing all the way round the loop (`rhythm`). | That all four spacings are offered. |
+| Each row and column drips into its own pan. | A grid's lines are its rows and columns, each once, and each has just its own tiles, in order. So every tile is counted once in each of two pans (`grid`). | Their names, and where they're drawn. |
+| A clue says only silent, single or crowded. | Those mean no drips, one, and two or more among the tiles of that row or column (`attic`). | That the page draws the right line's strip. |
+| The sound and the strip come from the same counts. | A single beat is given one plink, a crowded beat one splash, and a silent beat neither (`sound`). A pan's track follows the answer's strip for its line, and **Yours** the guess's, round and round from beat 1. They differ on just the beats where those strips do (`track`). The speaker is given nothing but what the track chose, and the beats are chosen in order (`player`, `app`). | That a control starts the right track, with the open attic and its marks. That every chosen beat is sent, and comes out of the real speaker as the right sound at the right time. |
+| The metronome marks beat 1, and can't be taken for a drip. | When it's on, a pan and **Yours** are given a knock on beat 1 and a tick on the others. When it's off, they have only drips (`sound`, `track`). | That the knock is over an octave below either drip, and faint on a speaker with no bass, and that the tick is fainter still. |
+| No puzzle depends on finer differences in loudness. | No other attic of its size has the same clues as a puzzle's answer, and a guess wins exactly when it is that answer (`puzzle`, `solver`). The guess is the player's marks, with the other tiles dry (`sheet`). | That a plink and a splash differ in pitch, with about the same energy. |
+| The solved attic is the piece. | It has eight bars of the answer's notes (`track`). Every note is a real drip, and no drip is struck twice. If there's a leak, no bar is silent. A pan that has joined plays all of its drips to the end, and by the third bar all have joined (`piece`). | The order in which the pans join, the pitches, the tuning and the playing, and that eight pans at once don't clip. |
+| A hint says nothing false. | It points out a mistake exactly when there's a wrong mark or a ruled-out answer, and at such a tile. Any other hint is about an unmarked tile. Its options are just those that the silences leave, and its reasons are true of that tile and leave only the answer (`hint`). | Putting that into words, including the count of options and what a reason says of the line's other tiles. That there's always a hint until the attic is solved. |
 
 A solver that never guesses checks each attic every time it's made into a puzzle, and refuses it unless the clues settle every tile. The proof is that whatever it accepts has one answer. It's only tested that it accepts the tour's attics, and that the search for a fresh attic ends.
 
-Hints, saving, Undo, addresses, keys and everything that's drawn are tested, and not proved. The page tests listen through a fake speaker. Real Web Audio output was measured once for steady timing and clipping, and nobody has yet judged it by ear.
+The proofs are about calls that return, and take Stet's libraries on trust. Those about the player also rely on Stet's experimental model of a page. Saving, Undo, addresses, keys and everything that's drawn are tested, and not proved.
+
+The page tests listen through a fake speaker. test/speaker.mjs listens to the real one, by rendering the built page's Web Audio offline in Chromium. Its timers run a little late, but its clock stands still while the page computes, so it can't notice slow synthesis. That was timed by hand: a new pitch takes about 4 ms, and all of a beat's have to fit in the speaker's lead of 90 ms. Nobody has yet judged the sound by ear.
 
 ## The code
 
@@ -35,7 +41,7 @@ It's in site/src, with each file's tests and styles beside it.
 
 - **Rules:** `rhythm`, `grid`, `attic`, `solver`, `puzzle`, `hint` and `sheet`.
 - **Puzzles:** `tour`, `weather` and `level`. Links and saved work name a fresh attic by its seed, so a seed has to go on giving the same attic.
-- **Sound:** `sound` and `piece` choose it, `synth` works out its samples, and `speaker` plays them.
+- **Sound:** `track`, `sound` and `piece` choose it, `synth` works out its samples, and `speaker` plays them.
 - **State:** `address`, `game`, `player`, `preferences` and `keys`. The rest are views, starting from `app`.
 
 The page uses Stet's look, icons, dialog, tooltips, shortcuts and undo. It leaves out extra/data_table, since the strips and the score are drawings with nothing to sort or filter. It leaves out toasts, since a hint has to stay beside the strips while it's read, and list_keys, which moves along only one axis.
