@@ -42,3 +42,14 @@ test "a number comes round to beat 1 again, and Backspace erases just one tile" 
   for key in "2 2 2 right 4 backspace".words() { tab.press(key) }
   expect marks(tab) == ["every 2 from beat 1", "unknown", "unknown", "unknown"]
 }
+
+test "a number key passes over the rhythms that are ruled out, and leaves them crossed off" {
+  tab = open_tab("/?attic=4")
+  tab.right_click("every 4 from beat 1")
+  tab.right_click("every 4 from beat 3")
+  for first in [2, 4, 2] {
+    tab.press("4")
+    expect tab.texts(css(".ruled-out")) == ["1", "3"]
+    expect marks(tab)[0] == "every 4 from beat {first}"
+  }
+}
