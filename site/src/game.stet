@@ -8,7 +8,7 @@ import ./grid { Line, Spot }
 import ./level { Level }
 import ./player
 import ./preferences
-import ./rhythm { Tile }
+import ./rhythm { Spacing, Tile }
 import ./sheet { Sheet }
 
 // Levels are named here by their ids.
@@ -60,6 +60,8 @@ pub fn change(make_change: fn(edit Sheet)) {
 }
 
 pub fn toggle_mark(tile: Tile) { change(it => it.toggle_mark(@selected, tile)) }
+
+pub fn mark_next_leak(spacing: Spacing) { change(it => it.mark_next_leak(@selected, spacing)) }
 
 pub fn toggle_ruled_out(tile: Tile) { change(it => it.toggle_ruled_out(@selected, tile)) }
 

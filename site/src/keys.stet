@@ -3,7 +3,7 @@ import widgets/shortcuts { Command }
 import ./game
 import ./hint_card
 import ./player
-import ./rhythm { Leak, Spacing, Tile }
+import ./rhythm { Spacing }
 
 pub type Action =
   | move(down: Int, across: Int)
@@ -50,7 +50,7 @@ pub fn press(event: KeyEvent) {
     :play_row => player.toggle(:clue(game.grid.row_of(game.selected)))
     :play_column => player.toggle(:clue(game.grid.column_of(game.selected)))
     :stop => player.stop()
-    :next_leak(spacing) => game.toggle_mark(next_leak(spacing))
+    :next_leak(spacing) => game.mark_next_leak(spacing)
     :dry => game.toggle_mark(:dry)
     :erase => game.erase()
     :hint => hint_card.ask()
@@ -62,14 +62,4 @@ pub fn press(event: KeyEvent) {
 fn move(down: Int, across: Int) {
   game.select(game.grid.moved(game.selected, down, across))
   Window.focus("tile-{game.grid.name_of(game.selected)}")
-}
-
-// Each press of a spacing's key starts the leak one beat later.
-fn next_leak(spacing: Spacing) -> Tile {
-  first = match game.sheet.notes(game.selected).mark {
-    some(:leak(leak)) if leak.spacing == spacing => (leak.first + 1) % spacing.beats
-    else => 0
-  }
-
-  :leak(Leak { spacing, first })
 }

@@ -2,7 +2,7 @@
 import json { Json }
 import ./attic { Attic, Pulse, Strip }
 import ./grid { Grid, Line, Spot }
-import ./rhythm { Beat, Tile, loop_beats }
+import ./rhythm { Beat, Leak, Spacing, Tile, loop_beats }
 
 // `mark` is what the player takes a tile to be, if they've decided.
 pub type TileNotes { pub readonly mark: Tile? = none, pub readonly ruled_out: List<Tile> = [] }
@@ -33,24 +33,60 @@ pub fn Sheet.guess(self, grid: Grid) -> Attic {
   Attic { grid, tiles: List.filled_by(grid.tile_count(), spot => @notes(spot).mark else Tile.dry) }
 }
 
+spec fn Sheet.rules_out(self, spot: Spot, tile: Tile) -> Bool { @notes(spot).ruled_out.has(tile) }
+
+spec fn Sheet.differs_only_at(self, spot: Spot, earlier: Sheet) -> Bool {
+  @jots == earlier.jots
+    and every other: Spot { other == spot or @notes(other) == earlier.notes(other) }
+}
+
 // Choosing the mark that a tile already has takes it off.
 pub fn Sheet.toggle_mark(edit self, spot: Spot, tile: Tile) {
   claim @notes(spot).mark == (if (old self).notes(spot).mark == tile { none } else { some(tile) })
-  claim every other: Spot { other == spot or @notes(other) == (old self).notes(other) }
+  claim every other: Tile {
+    @rules_out(spot, other) == (other != tile and (old self).rules_out(spot, other))
+  }
+
+  claim @differs_only_at(spot, old self)
 
   notes = @notes(spot)
   mark = if notes.mark == tile { none } else { some(tile) }
   @write(spot, TileNotes { mark, ruled_out: notes.ruled_out.filter(other => other != tile) })
 }
 
+// Each call starts the tile's leak one beat later.
+pub fn Sheet.mark_next_leak(edit self, spot: Spot, spacing: Spacing) {
+  claim @notes(spot).ruled_out == (old self).notes(spot).ruled_out
+  claim @differs_only_at(spot, old self)
+
+  first = match @notes(spot).mark {
+    some(:leak(leak)) if leak.spacing == spacing => (leak.first + 1) % spacing.beats
+    else => 0
+  }
+
+  @toggle_mark(spot, :leak(Leak { spacing, first }))
+}
+
 pub fn Sheet.toggle_ruled_out(edit self, spot: Spot, tile: Tile) {
+  spec old_mark = (old self).notes(spot).mark
+  claim @notes(spot).mark == (if old_mark == tile { none } else { old_mark })
+  claim every other: Tile {
+    (@rules_out(spot, other) != (old self).rules_out(spot, other)) == (other == tile)
+  }
+
+  claim @differs_only_at(spot, old self)
+
   notes = @notes(spot)
   var ruled_out = notes.ruled_out.filter(other => other != tile)
   if not notes.ruled_out.has(tile) { ruled_out.push(tile) }
   @write(spot, TileNotes { mark: if notes.mark == tile { none } else { notes.mark }, ruled_out })
 }
 
-pub fn Sheet.erase(edit self, spot: Spot) { @write(spot, TileNotes {}) }
+pub fn Sheet.erase(edit self, spot: Spot) {
+  claim @notes(spot) == TileNotes {} and @differs_only_at(spot, old self)
+
+  @write(spot, TileNotes {})
+}
 
 // Empty notes aren't kept, so a sheet that's been rubbed clean equals a new one.
 fn Sheet.write(edit self, spot: Spot, notes: TileNotes) {
@@ -68,6 +104,11 @@ pub fn Sheet.jotted(self, line: Line) -> Strip {
 
 // Turns a beat from silent to single, to crowded, and back to silent.
 pub fn Sheet.cycle_jot(edit self, line: Line, beat: Beat) {
+  claim identical(@tiles, old @tiles)
+  claim every jot: Jot {
+    if jot.line != line or jot.beat != beat { @jots.has(jot) == (old @jots).has(jot) }
+  }
+
   previous = @jotted(line)[beat]
   @jots.retain(jot => jot.line != line or jot.beat != beat)
   match previous {
