@@ -36,7 +36,7 @@ pub view Help(on.close) {
     <p>"For a real test, turn off " <b>"Written strips"</b> " and play by ear."</p>
     <details>
       <summary>"Keyboard"</summary>
-      <p>"Press a number again to start its leak a beat later."</p>
+      <p>"Press a number again to start its leak a beat later. It skips what you've ruled out."</p>
       <shortcuts.Sheet commands={keys.commands}/>
     </details>
   </dialog.Dialog>

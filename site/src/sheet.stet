@@ -2,7 +2,7 @@
 import json { Json }
 import ./attic { Attic, Pulse, Strip }
 import ./grid { Grid, Line, Spot }
-import ./rhythm { Beat, Leak, Spacing, Tile, loop_beats }
+import ./rhythm { Beat, Spacing, Tile, leaks_every, loop_beats }
 
 // `mark` is what the player takes a tile to be, if they've decided.
 pub type TileNotes { pub readonly mark: Tile? = none, pub readonly ruled_out: List<Tile> = [] }
@@ -54,17 +54,16 @@ pub fn Sheet.toggle_mark(edit self, spot: Spot, tile: Tile) {
   @write(spot, TileNotes { mark, ruled_out: notes.ruled_out.filter(other => other != tile) })
 }
 
-// Each call starts the tile's leak one beat later.
+// Each call starts the tile's leak on the next beat that hasn't been ruled out, if there's one.
 pub fn Sheet.mark_next_leak(edit self, spot: Spot, spacing: Spacing) {
   claim @notes(spot).ruled_out == (old self).notes(spot).ruled_out
   claim @differs_only_at(spot, old self)
 
-  first = match @notes(spot).mark {
-    some(:leak(leak)) if leak.spacing == spacing => (leak.first + 1) % spacing.beats
-    else => 0
-  }
-
-  @toggle_mark(spot, :leak(Leak { spacing, first }))
+  notes = @notes(spot)
+  left = leaks_every(spacing).filter(tile => not notes.ruled_out.has(tile))
+  if left.is_empty() { return }
+  next = left.find_where(tile => notes.mark == tile).map(at => (at + 1) % left.size) else 0
+  @write(spot, TileNotes { ..notes, mark: left[next] })
 }
 
 pub fn Sheet.toggle_ruled_out(edit self, spot: Spot, tile: Tile) {

@@ -26,6 +26,15 @@ test "the later of a mark and a ruling out wins, and other notes stay" {
   expect sheet == Sheet()
 }
 
+test "a spacing with one rhythm left stays on it, and one with none changes nothing" {
+  var sheet = Sheet()
+  for code in "2@1 2@2 3@1 3@3".words() { sheet.toggle_ruled_out(0, tile_of(code)) }
+  for spacing in [Spacing.three, Spacing.three, Spacing.two] {
+    sheet.mark_next_leak(0, spacing)
+    expect sheet.notes(0).mark == tile_of("3@2")
+  }
+}
+
 test "a sheet reads back as it was saved" (sheet: Sheet) {
   expect json.try_decode<Sheet>(json.encode(sheet)) == sheet
 }
