@@ -24,3 +24,36 @@ test "a mark doesn't erase one that this tab never heard of" {
   tab.reload()
   expect marks(tab) == ["every 3 from beat 1", "unknown", "dry", "unknown"]
 }
+
+table Key | chord: Str {
+  left    | "left"
+  right   | "right"
+  three   | "3"
+  dry     | "d"
+  erase   | "backspace"
+  undo    | "ctrl+z"
+  redo    | "ctrl+shift+z"
+}
+
+// In the twelfth attic, those keys keep to row A, and the other tab has the rest.
+type OtherSpot = Int where 4 <= it < 16
+
+type Step = press(Key) | elsewhere(spot: OtherSpot, is_heard: Bool)
+
+test "no edit, Undo or Redo changes a tile that another tab has saved" (steps: [Step; 12]) {
+  set_time_limit(120s)
+  tab = open_tab("/?attic=12")
+  var theirs = Sheet()
+  for step in steps {
+    match step {
+      :press(key) => tab.press(key.chord)
+      :elsewhere(spot, is_heard) => {
+        mark_dry_elsewhere(tab, "12", spot, is_heard)
+        theirs.toggle_mark(spot, :dry)
+      }
+    }
+
+    saved = stored(tab).sheets.get("12") else Sheet()
+    for spot in 4..16 { expect saved.notes(spot) == theirs.notes(spot) }
+  }
+}
