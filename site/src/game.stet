@@ -8,7 +8,7 @@ import ./grid { Line, Spot }
 import ./level { Level }
 import ./player
 import ./preferences
-import ./rhythm { Spacing, Tile }
+import ./rhythm { Beat, Spacing, Tile }
 import ./sheet { Sheet }
 
 // Levels are named here by their ids.
@@ -19,6 +19,9 @@ Progress is Json
 // Another tab's save clears the history, so that Undo can't erase that tab's work.
 live progress = storage.slot("progress", Progress {}, on.outside_change: @history.clear())
 pub var history = undo.History<Sheet>.new()
+
+// The sheet as this tab left it. The history is no good for any other.
+var left_sheet = Sheet()
 
 pub live level = address.level
 pub live puzzle = @level.puzzle()
@@ -51,32 +54,42 @@ pub fn was_ever_solved(other: Level) -> Bool { @progress.value.solved.has(other.
 
 pub fn select(spot: Spot) { @selection = (@level, spot) }
 
-pub fn change(make_change: fn(edit Sheet)) {
-  var changed = copy @sheet
-  make_change(edit changed)
-  if changed == @sheet { return }
-  @history.record(@sheet)
-  save(changed)
+pub fn toggle_mark(tile: Tile) { change((it, spot) => it.toggle_mark(spot, tile)) }
+
+pub fn mark_next_leak(spacing: Spacing) { change((it, spot) => it.mark_next_leak(spot, spacing)) }
+
+pub fn toggle_ruled_out(tile: Tile) { change((it, spot) => it.toggle_ruled_out(spot, tile)) }
+
+pub fn erase() { change((it, spot) => it.erase(spot)) }
+
+pub fn cycle_jot(line: Line, beat: Beat) { change((it, _) => it.cycle_jot(line, beat)) }
+
+pub fn start_over() { change((it, _) => it = Sheet()) }
+
+// `make_change` is given the sheet and the selected tile.
+fn change(make_change: pure fn(edit Sheet, Spot)) {
+  spot = @selected
+  (before, after) = save(it => make_change(edit it, spot))
+  if before != @left_sheet { @history.clear() }
+  if before != after { @history.record(before) }
+  @left_sheet = after
 }
 
-pub fn toggle_mark(tile: Tile) { change(it => it.toggle_mark(@selected, tile)) }
-
-pub fn mark_next_leak(spacing: Spacing) { change(it => it.mark_next_leak(@selected, spacing)) }
-
-pub fn toggle_ruled_out(tile: Tile) { change(it => it.toggle_ruled_out(@selected, tile)) }
-
-pub fn erase() { change(it => it.erase(@selected)) }
-
-pub fn start_over() { change(it => it = Sheet()) }
-
 pub fn step_back() {
-  var earlier = copy @sheet
-  if @history.undo(edit earlier) { save(earlier) }
+  var earlier = copy @left_sheet
+  if @history.undo(edit earlier) { restore(earlier) }
 }
 
 pub fn step_forward() {
-  var later = copy @sheet
-  if @history.redo(edit later) { save(later) }
+  var later = copy @left_sheet
+  if @history.redo(edit later) { restore(later) }
+}
+
+fn restore(wanted: Sheet) {
+  expected = copy @left_sheet
+  (before, after) = save(it => if it == expected { it = wanted })
+  if before != expected { @history.clear() }
+  @left_sheet = after
 }
 
 task forget_history {
@@ -85,16 +98,24 @@ task forget_history {
   @history.clear()
 }
 
-fn save(changed: Sheet) {
-  id = @level.id()
-  is_win = @puzzle.is_solved_by(changed.guess(@grid))
-  @progress.change(it => {
-    if is_win and not it.solved.has(id) { it.solved.push(id) }
+// Changes the newest saved sheet, which this tab may not have seen, and returns it as it was before
+// and after.
+fn save(make_change: pure fn(edit Sheet)) -> (Sheet, Sheet) {
+  (id, open_puzzle) = (@level.id(), @puzzle)
+  (before, after, is_win) = @progress.change(it => {
+    found = copy it.sheets.get(id) else Sheet()
+    var changed = copy found
+    make_change(edit changed)
+    wins = changed != found and open_puzzle.is_solved_by(changed.guess(open_puzzle.answer.grid))
+    if wins and not it.solved.has(id) { it.solved.push(id) }
     if changed == Sheet() { _ = it.sheets.swap_remove(id) } else { it.sheets[id] = changed }
+    (found, changed, wins)
   })
 
   if is_win {
     player.play(:piece)
     Window.focus("finale")
   }
+
+  (before, after)
 }

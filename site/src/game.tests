@@ -25,6 +25,15 @@ test "a mark doesn't erase one that this tab never heard of" {
   expect marks(tab) == ["every 3 from beat 1", "unknown", "dry", "unknown"]
 }
 
+test "an Undo that would erase such a mark shows it instead" {
+  tab = open_tab("/?attic=4")
+  mark(tab, "A1", "3@1")
+  mark_dry_elsewhere(tab, "4", 2, is_heard: false)
+  tab.click("Undo")
+  expect marks(tab) == ["every 3 from beat 1", "unknown", "dry", "unknown"]
+  expect tab.is_disabled("Undo") and tab.is_disabled("Redo")
+}
+
 table Key | chord: Str {
   left    | "left"
   right   | "right"

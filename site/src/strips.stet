@@ -85,7 +85,7 @@ view JotCell(line: Line, beat: Beat, pulse: Pulse) {
     class.now={player.beat_of(:clue(line)) == beat}
     class.tried={chooser.tried.drips_on(beat)}
     aria-label="Your note for beat {beat + 1} of {line.describe()}: {pulse.name}"
-    on.click={game.change(sheet => sheet.cycle_jot(line, beat))}
+    on.click={game.cycle_jot(line, beat)}
   >
     <PulseIcon pulse={pulse}/>
   </button>
