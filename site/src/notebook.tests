@@ -86,6 +86,17 @@ test "Undo can't erase another tab's work" {
   expect first.is_disabled("Undo") and second.is_enabled("Undo")
 }
 
+test "Start over can still be undone after another tab has worked on a different attic" {
+  (first, second) = (open_tab("/?attic=4"), open_tab("/?attic=3"))
+  mark(first, "A1", "-")
+  first.click("Start over")
+  mark(second, "A2", "-")
+  expect first.is_enabled("Undo")
+  first.click("Undo")
+  expect marks(first) == ["dry", "unknown", "unknown", "unknown"]
+  expect marks(second) == ["unknown", "dry", "unknown", "unknown"]
+}
+
 test "an attic can still be solved when nothing can be saved" {
   tab = open_tab("/?attic=2")
   tab.set_storage_full(true)
