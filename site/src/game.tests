@@ -44,25 +44,48 @@ table Key | chord: Str {
   redo    | "ctrl+shift+z"
 }
 
-// In the twelfth attic, those keys keep to row A, and the other tab has the rest.
+// Those keys keep to row A. The other tab works on the twelfth attic's other rows.
 type OtherSpot = Int where 4 <= it < 16
 
 type Step = press(Key) | elsewhere(spot: OtherSpot, is_heard: Bool)
+
+fn take_step(tab: BrowserTab, step: Step) -> Progress {
+  match step {
+    :press(key) => tab.press(key.chord)
+    :elsewhere(spot, is_heard) => mark_dry_elsewhere(tab, "12", spot, is_heard)
+  }
+
+  stored(tab)
+}
 
 test "no edit, Undo or Redo changes a tile that another tab has saved" (steps: [Step; 12]) {
   set_time_limit(120s)
   tab = open_tab("/?attic=12")
   var theirs = Sheet()
   for step in steps {
+    saved = take_step(tab, step).sheets.get("12") else Sheet()
+    if step is :elsewhere(spot, _) { theirs.toggle_mark(spot, :dry) }
+    for spot in 4..16 { expect saved.notes(spot) == theirs.notes(spot) }
+  }
+}
+
+test "Undo and Redo retrace every step, whatever is saved for another attic" (steps: [Step; 12]) {
+  set_time_limit(120s)
+  tab = open_tab("/?attic=4")
+  var versions: List<Sheet> = [Sheet()], at = 0
+  for step in steps {
+    saved = take_step(tab, step).sheets.get("4") else Sheet()
     match step {
-      :press(key) => tab.press(key.chord)
-      :elsewhere(spot, is_heard) => {
-        mark_dry_elsewhere(tab, "12", spot, is_heard)
-        theirs.toggle_mark(spot, :dry)
+      :press(:undo) => at = max(at - 1, 0)
+      :press(:redo) => at = min(at + 1, versions.size - 1)
+      :press(_) if saved != versions[at] => {
+        at += 1
+        versions.truncate(at)
+        versions.push(saved)
       }
+      else => {}
     }
 
-    saved = stored(tab).sheets.get("12") else Sheet()
-    for spot in 4..16 { expect saved.notes(spot) == theirs.notes(spot) }
+    expect saved == versions[at]
   }
 }
