@@ -16,17 +16,18 @@ data Progress { sheets: Map<Text, Sheet> = Map(), solved: List<Text> = [] }
 
 Progress is Json
 
-// Another tab's save clears the history, so that Undo can't erase that tab's work.
-live progress = storage.slot("progress", Progress {}, on.outside_change: @history.clear())
+live progress =
+  storage.slot("progress", Progress {}, on.outside_change: forget_history_if_stale(@sheet))
+
 pub var history = undo.History<Sheet>.new()
 
-// The sheet as this tab left it. The history is no good for any other.
+// The sheet as this tab left it, which is what the history leads to.
 var left_sheet = Sheet()
 
 pub live level = address.level
 pub live puzzle = @level.puzzle()
 pub live grid = @puzzle.answer.grid
-pub live sheet = @progress.value.sheets.get(@level.id()) else Sheet()
+pub live sheet: Sheet = @progress.value.sheets.get(@level.id()) else Sheet()
 pub live guess = @sheet.guess(@grid)
 pub live is_solved = @puzzle.is_solved_by(@guess)
 
@@ -70,7 +71,7 @@ pub fn start_over() { change((it, _) => it = Sheet()) }
 fn change(make_change: pure fn(edit Sheet, Spot)) {
   spot = @selected
   (before, after) = save(it => make_change(edit it, spot))
-  if before != @left_sheet { @history.clear() }
+  forget_history_if_stale(before)
   if before != after { @history.record(before) }
   @left_sheet = after
 }
@@ -88,11 +89,16 @@ pub fn step_forward() {
 fn restore(wanted: Sheet) {
   expected = copy @left_sheet
   (before, after) = save(it => if it == expected { it = wanted })
-  if before != expected { @history.clear() }
+  forget_history_if_stale(before)
   @left_sheet = after
 }
 
-task forget_history {
+// Once another tab has changed this attic's sheet, Undo would erase its work.
+fn forget_history_if_stale(saved: Sheet) {
+  if saved != @left_sheet { @history.clear() }
+}
+
+task forget_history_on_leaving {
   restart on @level
 
   @history.clear()
