@@ -53,3 +53,11 @@ test "a number key passes over the rhythms that are ruled out, and leaves them c
     expect marks(tab)[0] == "every 4 from beat {first}"
   }
 }
+
+test "D that's held a little too long still marks the tile dry" {
+  tab = open_tab("/?attic=4")
+  tab.key_down("d")
+  tab.key_repeat("d")
+  tab.key_up("d")
+  expect marks(tab)[0] == "dry"
+}
