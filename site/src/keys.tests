@@ -61,3 +61,19 @@ test "D that's held a little too long still marks the tile dry" {
   tab.key_up("d")
   expect marks(tab)[0] == "dry"
 }
+
+test "holding a key does what one press does, apart from the arrows, Undo and Redo" {
+  command = each(commands)
+  key = command.keys.replace("mod", "ctrl")
+  (held, tapped) = (open_tab("/?attic=12"), open_tab("/?attic=12", browser: "other"))
+  for tab in [held, tapped] {
+    for earlier in "right down 6 6 6 6 ctrl+z ctrl+z".words() { tab.press(earlier) }
+  }
+
+  held.key_down(key)
+  held.key_repeat(key)
+  held.key_up(key)
+  tapped.press(key)
+  if key is "up" | "down" | "left" | "right" | "ctrl+z" | "ctrl+shift+z" { tapped.press(key) }
+  expect held.screen() == tapped.screen()
+}
