@@ -45,6 +45,9 @@ var listener = shortcuts.Listener()
 
 pub fn press(event: KeyEvent) {
   chosen = @listener.press(event, if game.is_solved { anytime } else { commands }) else return
+
+  // Holding a key such as D mustn't keep turning its mark on and off.
+  if event.repeat and chosen is not (:move(_, _) | :undo | :redo) { return }
   match chosen {
     :move(down, across) => move(down, across)
     :play_row => player.toggle(:clue(game.grid.row_of(game.selected)))

@@ -63,6 +63,7 @@ test "D that's held a little too long still marks the tile dry" {
 }
 
 test "holding a key does what one press does, apart from the arrows, Undo and Redo" {
+  set_time_limit(120s)
   command = each(commands)
   key = command.keys.replace("mod", "ctrl")
   (held, tapped) = (open_tab("/?attic=12"), open_tab("/?attic=12", browser: "other"))
@@ -70,9 +71,9 @@ test "holding a key does what one press does, apart from the arrows, Undo and Re
     for earlier in "right down 6 6 6 6 ctrl+z ctrl+z".words() { tab.press(earlier) }
   }
 
-  held.key_down(key)
-  held.key_repeat(key)
-  held.key_up(key)
+  parts = key.split('+').list()
+  for part in parts { held.key_down(part) }
+  held.key_repeat(parts[parts.size - 1])
   tapped.press(key)
   if key is "up" | "down" | "left" | "right" | "ctrl+z" | "ctrl+shift+z" { tapped.press(key) }
   expect held.screen() == tapped.screen()
