@@ -111,6 +111,11 @@ test("a pan is heard at once, and so is another that takes over from it", async 
   assert.equal(strip(wave.part(960).beats(12, 360)), "o.o.o...X...")
 })
 
+test("a pan that takes over just before the other's next drip doesn't inherit it", async () => {
+  const wave = await record("/?attic=4", ["#pan-A", 1136, "#pan-B", 13 * 360])
+  assert.equal(strip(wave.part(1136).beats(12, 360)), "..o.....o...")
+})
+
 test("a solved attic plays the notes of its piece, each on its beat", async () => {
   const wave = await record("/?attic=4", [...marking(fourthAttic), 14 * 190])
   const beats = wave.beats(13, 190)
