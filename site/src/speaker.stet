@@ -7,7 +7,8 @@ import ./synth
 pub const lead = 90ms
 
 pub port Speaker {
-  // Begins a new run of beats. A browser only allows the first one after a click or a key press.
+  // Begins a new run of beats, and drops any of the last run's that haven't sounded yet. A browser
+  // only allows the first run after a click or a key press.
   wake() within 2s -> ready | unavailable
 
   // Plays one beat, which starts where the previous one ended.
@@ -30,9 +31,19 @@ var recordings = Map<Sound, AudioBuffer>()
 // This is in seconds on the context's clock, which is steadier than the page's timers.
 var next_beat = 0.0
 
+data Cue { source: AudioBufferSourceNode, start: F64 }
+
+// The sounds that may not have started yet.
+var cues = List<Cue>()
+
 fn resume() -> Speaker.wake {
   if @opened is none { @opened = open_output() }
   output = @opened else return :unavailable
+  for cue in @cues {
+    if cue.start > output.context.current_time { cue.source.stop() }
+  }
+
+  @cues.clear()
   @next_beat = 0.0
   await output.context.resume() catch _ { return :unavailable }
   :ready
@@ -44,12 +55,15 @@ fn schedule(sounds: [Sound], seconds: F64) {
     if not @recordings.has(sound) { @recordings[sound] = record(sound) }
   }
 
-  start = start_time(@next_beat, output.context.current_time)
+  now = output.context.current_time
+  @cues.retain(cue => cue.start > now)
+  start = start_time(@next_beat, now)
   @next_beat = start + seconds
   for sound in sounds {
     source = AudioBufferSourceNode(output.context, buffer: @recordings[sound])
     source.connect(output.limiter)
     source.start(start)
+    @cues.push(Cue { source, start })
   }
 }
 
