@@ -32,6 +32,16 @@ class Wave {
     return (index * 1000) / this.sampleRate
   }
 
+  // The time from each sound to the next, for those that die away within `ringMs`.
+  gapsMs(ringMs) {
+    const onsets = [this.onsetMs()]
+    for (let from; this.part((from = onsets.at(-1) + ringMs)).peak() > audible; ) {
+      onsets.push(from + this.part(from).onsetMs())
+    }
+
+    return onsets.slice(1).map((onset, i) => Math.round(onset - onsets[i]))
+  }
+
   // The first tenth of a second of each beat, counting from the first sound.
   beats(count, lengthMs) {
     const first = this.onsetMs()
@@ -47,11 +57,14 @@ class Wave {
   }
 }
 
-// Each step is the selector of something to click, or a number of milliseconds to wait.
+// Each step is the selector of something to click, a number of milliseconds to wait, or another
+// of the studio's calls, as in `{ stall: 400 }`.
 async function record(address, steps) {
   const run = await site.visit(address)
   for (const step of steps) {
-    await run(`studio.${typeof step === "number" ? "wait" : "click"}(${JSON.stringify(step)})`)
+    const call = { number: { wait: step }, string: { click: step }, object: step }[typeof step]
+    const [[name, argument]] = Object.entries(call)
+    await run(`studio.${name}(${JSON.stringify(argument)})`)
   }
 
   const { base64, sampleRate } = await run("studio.finish()")
@@ -96,6 +109,16 @@ for (const [position, lengthMs] of [520, 360, 240].entries()) {
     assert.ok(wave.peak() < 1, `It peaks at ${wave.peak()}.`)
   })
 }
+
+// The metronome alone, in the first attic's dry row. The knock is left out, since it rings longer.
+async function gapsBetweenTicks(steps) {
+  return (await record("/?attic=1", steps)).part(300).gapsMs(30)
+}
+
+test("a pan doesn't rush after the page has stalled", async () => {
+  const gaps = await gapsBetweenTicks(["#pan-B", 1000, { stall: 400 }, 1500])
+  assert.equal(Math.min(...gaps), 360, `Its beats last ${gaps.join(", ")} ms.`)
+})
 
 test("without the metronome a silent beat is silent, and so is a pan that's stopped", async () => {
   const wave = await record("/?attic=4", [metronome, "#pan-A", 11 * 360 + 200, "#pan-A", 3000])

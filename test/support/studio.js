@@ -90,6 +90,11 @@ window.studio = (() => {
       }
     },
 
+    // The sound goes on, but the page is too busy to run its timers.
+    async stall(ms) {
+      for (const endMs = nowMs + ms; nowMs < endMs; nowMs += stepMs) await context?.renderStep()
+    },
+
     async finish() {
       if (!context) throw new Error("The page never opened an AudioContext.")
       const bytes = new Uint8Array((await context.finish()).buffer)
