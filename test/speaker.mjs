@@ -120,6 +120,15 @@ test("a pan doesn't rush after the page has stalled", async () => {
   assert.equal(Math.min(...gaps), 360, `Its beats last ${gaps.join(", ")} ms.`)
 })
 
+test("a stall of any length stretches at most one beat, and the rest keep strict time", async () => {
+  for (const stall of [80, 160, 240, 320, 480, 640, 2000]) {
+    const gaps = await gapsBetweenTicks(["#pan-B", 1080, { stall }, 1500])
+    const uneven = gaps.filter(gap => gap !== 360)
+    const isFair = uneven.length <= 1 && uneven.every(gap => 360 < gap && gap < 360 + stall + 50)
+    assert.ok(isFair && gaps.length >= 5, `After ${stall} ms, its beats last ${gaps.join(", ")} ms.`)
+  }
+})
+
 test("without the metronome a silent beat is silent, and so is a pan that's stopped", async () => {
   const wave = await record("/?attic=4", [metronome, "#pan-A", 11 * 360 + 200, "#pan-A", 3000])
   const beats = wave.beats(12, 360)

@@ -69,6 +69,9 @@ fn schedule(sounds: [Sound], seconds: F64) {
 
 // A beat keeps its planned time, unless that has passed or the two clocks have drifted apart.
 fn start_time(planned: F64, now: F64) -> F64 {
+  // No beat cuts the one before it short.
+  claim not (result < planned)
+
   lead_seconds = F64(lead.ms()) / 1000.0
   if now < planned < now + 2.0 * lead_seconds { planned } else { now + lead_seconds }
 }
