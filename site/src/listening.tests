@@ -8,7 +8,7 @@ pub data FakeSpeaker {}
 pub FakeSpeaker is Speaker {
   fn wake(self) -> Speaker.wake { :ready }
 
-  fn play(self, _sounds: [Sound], _length_ms: Int) {}
+  fn play(self, _sounds: [Sound], _length_ms: Int) -> Duration { speaker.lead }
 }
 
 pub fn beats_played() -> List<List<Sound>> { Speaker.play.calls.map(call => call.args.sounds) }

@@ -59,18 +59,17 @@ pub action play(track: Track) {
   @step = none
   @has_no_sound = await Speaker.wake() is not :ready
 
-  var due = Clock.monotonic(), next: Size = 0
+  var next: Size = 0
   while track.sounds_at(next, game.puzzle, game.guess, preferences.has_metronome) is some(sounds) {
     length = if track == :piece { piece_beat_length } else { preferences.tempo.beat_length }
-    if not @has_no_sound { Speaker.play(sounds, length.ms()) }
-    await sleep(speaker.lead)
+
+    // The speaker keeps the time, so after a stall the beats carry on from wherever it has got to.
+    delay = if @has_no_sound { speaker.lead } else { Speaker.play(sounds, length.ms()) }
+    next_due = Clock.monotonic() + delay + length - speaker.lead
+    await sleep(delay)
     @step = next
     next += 1
-
-    // After a stall, it carries on from here and doesn't rush through the beats that it missed.
-    now = Clock.monotonic()
-    due = max(due + length, now)
-    await sleep(due - now)
+    await sleep(next_due - Clock.monotonic())
   }
 
   @playing = none

@@ -11,8 +11,8 @@ pub port Speaker {
   // only allows the first run after a click or a key press.
   wake() within 2s -> ready | unavailable
 
-  // Plays one beat, which starts where the previous one ended.
-  play(sounds: [Sound], length_ms: Int)
+  // Plays one beat, which starts where the previous one ended, and says how soon that is.
+  play(sounds: [Sound], length_ms: Int) -> Duration
 }
 
 pub data WebAudio {}
@@ -20,7 +20,9 @@ pub data WebAudio {}
 pub WebAudio is Speaker {
   fn wake(self) -> Speaker.wake { await resume() }
 
-  fn play(self, sounds: [Sound], length_ms: Int) { schedule(sounds, F64(length_ms) / 1000.0) }
+  fn play(self, sounds: [Sound], length_ms: Int) -> Duration {
+    schedule(sounds, F64(length_ms) / 1000.0)
+  }
 }
 
 data Output { context: AudioContext, limiter: DynamicsCompressorNode }
@@ -49,8 +51,8 @@ fn resume() -> Speaker.wake {
   :ready
 }
 
-fn schedule(sounds: [Sound], seconds: F64) {
-  output = @opened else return
+fn schedule(sounds: [Sound], seconds: F64) -> Duration {
+  output = @opened else panic("the speaker hasn't been woken")
   for sound in sounds {
     if not @recordings.has(sound) { @recordings[sound] = record(sound) }
   }
@@ -65,15 +67,16 @@ fn schedule(sounds: [Sound], seconds: F64) {
     source.start(start)
     @cues.push(Cue { source, start })
   }
+
+  Duration.from_ms(((start - now) * 1000.0).round().to_int() else panic("a beat has no time"))
 }
 
-// A beat keeps its planned time, unless that has passed or the two clocks have drifted apart.
+// A beat keeps its planned time, unless that has passed.
 fn start_time(planned: F64, now: F64) -> F64 {
   // No beat cuts the one before it short.
   claim not (result < planned)
 
-  lead_seconds = F64(lead.ms()) / 1000.0
-  if now < planned < now + 2.0 * lead_seconds { planned } else { now + lead_seconds }
+  if now < planned { planned } else { now + F64(lead.ms()) / 1000.0 }
 }
 
 // The limiter keeps a dozen pans that are struck at once from clipping.
