@@ -90,6 +90,7 @@ function strip(beats) {
 
 const metronome = ".controls label:nth-child(2) input"
 const fourthAttic = "3@1 4@1 / - 6@3"
+const firstTempest = "3@1 - 2@2 2@1 / 4@1 - 2@1 3@2 / 4@4 4@1 4@1 4@2 / 4@1 - 3@2 -"
 const rowA = "X..oo.o.oo.."
 
 for (const [position, lengthMs] of [520, 360, 240].entries()) {
@@ -177,9 +178,25 @@ test("a solved attic plays the notes of its piece, each on its beat", async () =
 })
 
 test("a piece that strikes eight pans at once doesn't clip, and dies away at its end", async () => {
-  const answer = "3@1 - 2@2 2@1 / 4@1 - 2@1 3@2 / 4@4 4@1 4@1 4@2 / 4@1 - 3@2 -"
-  const wave = await record("/?attic=tempest-0", [...marking(answer), 22_000])
+  const wave = await record("/?attic=tempest-0", [...marking(firstTempest), 22_000])
   const endMs = 8 * 12 * 190
   assert.ok(wave.peak() < 1, `It peaks at ${wave.peak()}.`)
   assert.ok(wave.part(endMs).peak() > audible && wave.part(endMs + 2000).peak() < 0.001)
+})
+
+// A slow device may start later. The first second is left out, while the limiter settles.
+async function assertSameWhenSlow(address, start, slowSynthesis) {
+  const [quick, slow] = await Promise.all(
+    [start, [{ slowSynthesis }, ...start]].map(async steps => {
+      const wave = await record(address, [...steps, 7000])
+      return wave.part(wave.onsetMs()).part(1000, 6000)
+    }),
+  )
+
+  const index = quick.samples.findIndex((sample, i) => !(Math.abs(sample - slow.samples[i]) < audible))
+  assert.equal(index, -1, `It differs ${Math.round(1000 + (index * 1000) / quick.sampleRate)} ms in.`)
+}
+
+test("a dense piece keeps time on a device that takes 24 ms over each new pitch", async () => {
+  await assertSameWhenSlow("/?attic=tempest-0", marking(firstTempest), 24)
 })

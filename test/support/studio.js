@@ -18,6 +18,18 @@ window.studio = (() => {
   let nowMs = 0
   let context
 
+  // How long each new sound takes to synthesize, and how much such time is still to be rendered.
+  let synthesisMs = 0
+  let unrenderedMs = 0
+
+  window.AudioBuffer = class extends AudioBuffer {
+    constructor(options) {
+      super(options)
+      nowMs += synthesisMs
+      unrenderedMs += synthesisMs
+    }
+  }
+
   performance.now = () => nowMs
   window.clearTimeout = id => timers.delete(id)
   window.setTimeout = (run, ms = 0, ...args) => {
@@ -37,6 +49,10 @@ window.studio = (() => {
       context = this
     }
 
+    get currentTime() {
+      return super.currentTime + unrenderedMs / 1000
+    }
+
     async resume() {
       this.#isResumed = true
     }
@@ -46,6 +62,7 @@ window.studio = (() => {
 
       // A pause is rounded up to the end of a block.
       const paused = super.suspend(this.currentTime + (stepMs - 1) / 1000)
+      unrenderedMs = 0
       if (this.#rendering) await super.resume()
       else this.#rendering = this.startRendering()
       await paused
@@ -88,6 +105,11 @@ window.studio = (() => {
           await nextTurn()
         }
       }
+    },
+
+    // `ms` has to be a whole number of steps.
+    slowSynthesis(ms) {
+      synthesisMs = ms
     },
 
     // The sound goes on, but the page is too busy to run its timers.
