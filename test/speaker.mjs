@@ -200,3 +200,13 @@ async function assertSameWhenSlow(address, start, slowSynthesis) {
 test("a dense piece keeps time on a device that takes 24 ms over each new pitch", async () => {
   await assertSameWhenSlow("/?attic=tempest-0", marking(firstTempest), 24)
 })
+
+for (const [name, start] of [
+  ["a pan", ["#pan-2"]],
+  ["yours", [...marking("3@2 4@3"), "#guess-A .play"]],
+  ["the piece", marking(fourthAttic)],
+]) {
+  test(`${name} keeps time even if a sound takes longer than a beat to synthesize`, async () => {
+    await assertSameWhenSlow("/?attic=4", start, 400)
+  })
+}
