@@ -184,12 +184,13 @@ test("a piece that strikes eight pans at once doesn't clip, and dies away at its
   assert.ok(wave.part(endMs).peak() > audible && wave.part(endMs + 2000).peak() < 0.001)
 })
 
-// A slow device may start later. The first second is left out, while the limiter settles.
+// A slow device may start later, by some of the studio's steps of 8 ms. The first second is left
+// out, while the limiter settles.
 async function assertSameWhenSlow(address, start, slowSynthesis) {
   const [quick, slow] = await Promise.all(
     [start, [{ slowSynthesis }, ...start]].map(async steps => {
       const wave = await record(address, [...steps, 7000])
-      return wave.part(wave.onsetMs()).part(1000, 6000)
+      return wave.part(8 * Math.round(wave.onsetMs() / 8)).part(1000, 6000)
     }),
   )
 

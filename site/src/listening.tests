@@ -8,6 +8,8 @@ pub data FakeSpeaker {}
 pub FakeSpeaker is Speaker {
   fn wake(self) -> Speaker.wake { :ready }
 
+  fn prepare(self, _sounds: [Sound]) {}
+
   fn play(self, _sounds: [Sound], _length_ms: Int) -> Duration { speaker.lead }
 }
 

@@ -58,6 +58,7 @@ pub action play(track: Track) {
   @playing = track
   @step = none
   @has_no_sound = await Speaker.wake() is not :ready
+  if not @has_no_sound { Speaker.prepare(track.repertoire(game.guess)) }
 
   var next: Size = 0
   while track.sounds_at(next, game.puzzle, game.guess, preferences.has_metronome) is some(sounds) {

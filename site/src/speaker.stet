@@ -11,6 +11,9 @@ pub port Speaker {
   // only allows the first run after a click or a key press.
   wake() within 2s -> ready | unavailable
 
+  // Synthesizes sounds ahead of time, since a slow device can't do that between two beats.
+  prepare(sounds: [Sound])
+
   // Plays one beat, which starts where the previous one ended, and says how soon that is.
   play(sounds: [Sound], length_ms: Int) -> Duration
 }
@@ -19,6 +22,8 @@ pub data WebAudio {}
 
 pub WebAudio is Speaker {
   fn wake(self) -> Speaker.wake { await resume() }
+
+  fn prepare(self, sounds: [Sound]) { record_missing(sounds) }
 
   fn play(self, sounds: [Sound], length_ms: Int) -> Duration {
     schedule(sounds, F64(length_ms) / 1000.0)
@@ -53,10 +58,7 @@ fn resume() -> Speaker.wake {
 
 fn schedule(sounds: [Sound], seconds: F64) -> Duration {
   output = @opened else panic("the speaker hasn't been woken")
-  for sound in sounds {
-    if not @recordings.has(sound) { @recordings[sound] = record(sound) }
-  }
-
+  record_missing(sounds)
   now = output.context.current_time
   @cues.retain(cue => cue.start > now)
   start = start_time(@next_beat, now)
@@ -86,6 +88,12 @@ fn open_output() -> Output? {
   limiter = DynamicsCompressorNode(context, threshold: -9, knee: 6, ratio: 20, attack: 0.001)
   limiter.connect(context.destination)
   Output { context, limiter }
+}
+
+fn record_missing(sounds: [Sound]) {
+  for sound in sounds {
+    if not @recordings.has(sound) { @recordings[sound] = record(sound) }
+  }
 }
 
 fn record(sound: Sound) -> AudioBuffer {

@@ -53,7 +53,7 @@ fn splash() -> List<F32> {
   })
 }
 
-// The piece may need several new pitches on one beat, and `ring` is too slow to make them in time.
+// The piece needs dozens of pitches before it can start, and `ring` is too slow to make them.
 fn tuned_pan(frequency: F64) -> List<F32> {
   var resonators = steel_pan.map(partial => Resonator(partial, frequency))
   record(1.8, _ => {

@@ -39,12 +39,37 @@ pub fn Track.sounds_at(
   match self {
     :clue(line) => clue_sounds(puzzle.answer.strip(line)[beat], beat, has_metronome)
     :guess(line) => clue_sounds(guess.strip(line)[beat], beat, has_metronome)
-    :piece => (try notes_at(guess, position)).map(note => Sound.tuned(note.pitch))
+    :piece => tuned_sounds(guess, position)
   }
+}
+
+fn tuned_sounds(attic: Attic, position: Size) -> List<Sound>? {
+  (try notes_at(attic, position)).map(note => Sound.tuned(note.pitch))
 }
 
 pub fn notes_at(attic: Attic, position: Size) -> List<Note>? {
   piece.notes(attic, try Bar.of(position / loop_beats), position % loop_beats)
+}
+
+// All the sounds that a track may need, some of them more than once.
+pub fn Track.repertoire(self, guess: Attic) -> List<Sound> {
+  if self != :piece { return [:plink, :splash, :knock, :tick] }
+  positions: List<Size> = List.filled_by(piece.bar_count * loop_beats, position => position)
+  positions.flat_map(position => tuned_sounds(guess, position) else [])
+}
+
+pub proof fn the_repertoire_has_every_sound(
+  track: Track,
+  position: Size,
+  puzzle: Puzzle,
+  guess: Attic,
+  has_metronome: Bool,
+  sound: Sound,
+) {
+  claim if track.sounds_at(position, puzzle, guess, has_metronome) is some(sounds)
+      and sounds.has(sound) {
+    track.repertoire(guess).has(sound)
+  }
 }
 
 // Someone who compares a pan with "yours" by ear hears a difference just where there is one.
