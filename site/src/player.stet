@@ -55,17 +55,25 @@ pub action play(track: Track) {
   // The beats are taken in order from the first, with none skipped or repeated.
   claim before Track.sounds_at(_, position, _, _, _) { position == Track.sounds_at.calls.size }
 
+  // If there's a speaker, each beat is sent to it once before the next is chosen.
+  claim before Track.sounds_at(_, position, _, _, _) {
+    if last Speaker.wake returned :ready { Speaker.play.calls.size == position }
+  }
+
   @playing = track
   @step = none
-  @has_no_sound = await Speaker.wake() is not :ready
-  if not @has_no_sound { Speaker.prepare(track.repertoire(game.guess)) }
+  has_sound = await Speaker.wake() is :ready
+  @has_no_sound = not has_sound
+  if has_sound { Speaker.prepare(track.repertoire(game.guess)) }
 
   var next: Size = 0
   while track.sounds_at(next, game.puzzle, game.guess, preferences.has_metronome) is some(sounds) {
+    invariant if has_sound { Speaker.play.calls.size == next }
+
     length = if track == :piece { piece_beat_length } else { preferences.tempo.beat_length }
 
     // The speaker keeps the time, so after a stall the beats carry on from wherever it has got to.
-    delay = if @has_no_sound { speaker.lead } else { Speaker.play(sounds, length.ms()) }
+    delay = if has_sound { Speaker.play(sounds, length.ms()) } else { speaker.lead }
     next_due = Clock.monotonic() + delay + length - speaker.lead
     await sleep(delay)
     @step = next
