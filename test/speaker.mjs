@@ -47,3 +47,9 @@ test("a piece that strikes eight pans at once doesn't clip, and dies away at its
   assert.ok(wave.peak() < 1, `It peaks at ${wave.peak()}.`)
   assert.ok(wave.part(endMs).peak() > audible && wave.part(endMs + 2000).peak() < 0.001)
 })
+
+test("nor does one that strikes ten, which is the most in any attic that the page offers", async () => {
+  const answer = "6@6 2@2 6@6 - / 2@2 4@4 4@4 3@2 / 4@4 3@3 4@4 6@6 / 3@1 - - -"
+  const wave = await record("/?attic=tempest-83201", [...marking(answer), 19_000])
+  assert.ok(audible < wave.peak() && wave.peak() < 1, `It peaks at ${wave.peak()}.`)
+})
