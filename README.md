@@ -6,7 +6,8 @@ A listening puzzle. Rain is coming through a grid of ceiling tiles, and each row
 - **Yours** plays what your marks would sound like. A pan gets a green check when the two agree, though the marks may still be on the wrong tiles. A tile with no mark counts as dry.
 - Turn off **Written strips** to play by ear, and tap the empty beats to jot down what you hear.
 - **Rule out**, or a right click, crosses off a rhythm. **Hint** points out a mistake or explains a next step.
-- **How to play** lists the keys. Your work is kept in the browser.
+- **How to play** lists the keys. A number key skips the rhythms that you've ruled out, and only the arrows, Undo and Redo repeat when held.
+- Your work is kept in the browser. **Undo** lasts until you reload or leave the attic, or another tab changes that attic.
 
 It's written in Stet, whose pages are experimental. It has only been tried in Chromium.
 
@@ -16,6 +17,17 @@ It's written in Stet, whose pages are experimental. It has only been tried in Ch
     stet prove            # proves the claims
     stet release          # writes the site to site/dist
 
+## Questions for the owner
+
+The spec doesn't settle these.
+
+- **Should Start over ask first?** It clears the attic at one click, beside Erase, and can't be undone after a reload or a visit to another attic.
+- **Should saved work be harder to lose?** It's all one record. If any of it can't be read, as after a rollback, every attic opens blank with no message, though the old text is kept aside. A browser that's killed can also lose its last minute. A record for each attic would mend both, but existing saves would have to be moved.
+- **Should Attics list unfinished fresh attics?** Their work is kept, but once another is opened, only the address leads back.
+- **Should a hint show every step?** What it says is true, but "No other tile can make the drip" may rest on reasoning that it leaves out. That's so for 5 of the tour's hints, and about one in five in a tempest. The whole chain would be much longer.
+- **Should the keys follow Rule out, and Tab?** D and the numbers mark the highlighted tile, even while Rule out is on or Tab has moved to another tile. They could cross off instead, and act on the focused tile.
+- **Should the playhead wait for wireless headphones?** It doesn't allow for a device's own delay, which could be most of a brisk beat. That needs trying on real hardware.
+
 ## The rules, and what's proved
 
 | Rule | Proved | Only tested |
@@ -23,17 +35,18 @@ It's written in Stet, whose pages are experimental. It has only been tried in Ch
 | A tile is dry, or drips every 2, 3, 4 or 6 beats. | A dry tile never drips. A leak has one of those spacings, starts on its first beat and keeps its spacing all the way round the loop (`rhythm`). | That all four spacings are offered. |
 | Each row and column drips into its own pan. | A grid's lines are its rows and columns, each once, and each has just its own tiles, in order. So every tile is counted once in each of two pans (`grid`). | Their names, and where they're drawn. |
 | A clue says only silent, single or crowded. | Those mean no drips, one, and two or more among the tiles of that row or column (`attic`). | That the page draws the right line's strip. |
-| The sound and the strip come from the same counts. | A single beat is given one plink, a crowded beat one splash, and a silent beat neither (`sound`). A pan's track follows the answer's strip for its line, and **Yours** the guess's, round and round from beat 1. They differ on just the beats where those strips do (`track`). The speaker is given nothing but what the track chose, and the beats are chosen in order (`player`, `app`). | That a control starts the right track, with the open attic and its marks. That every chosen beat is sent, and comes out of the real speaker as the right sound at the right time. |
+| The sound and the strip come from the same counts. | A single beat is given one plink, a crowded beat one splash, and a silent beat neither (`sound`). A pan's track follows the answer's strip for its line, and **Yours** the guess's, round and round from beat 1. They differ on just the beats where those strips do (`track`). The speaker is given nothing but what the track chose, and the beats are chosen in order. If it woke, each is sent once before the next is chosen (`player`, `app`). | That a control starts the right track, with the open attic and its marks. That each beat comes out of the real speaker as the right sound, and that none is struck once another track has taken over. |
+| The beats keep time. | A beat is never put earlier than it was planned (`speaker`). A track's repertoire has every sound that it plays (`track`). | That each is planned for when the last one ends, that the repertoire is synthesized before the first, and that a stall stretches only one. |
 | The metronome marks beat 1, and can't be taken for a drip. | When it's on, a pan and **Yours** are given a knock on beat 1 and a tick on the others. When it's off, they have only drips (`sound`, `track`). | That the knock is over an octave below either drip, and faint on a speaker with no bass, and that the tick is fainter still. |
 | No puzzle depends on finer differences in loudness. | No other attic of its size has the same clues as a puzzle's answer, and a guess wins exactly when it is that answer (`puzzle`, `solver`). The guess is the player's marks, with the other tiles dry (`sheet`). | That a plink and a splash differ in pitch, with about the same energy. |
-| The solved attic is the piece. | It has eight bars of the answer's notes (`track`). Every note is a real drip, and no drip is struck twice. If there's a leak, no bar is silent. A pan that has joined plays all of its drips to the end, and by the third bar all have joined (`piece`). | The order in which the pans join, the pitches, the tuning and the playing, and that eight pans at once don't clip. |
+| The solved attic is the piece. | It has eight bars of the answer's notes (`track`). Every note is a real drip, and no drip is struck twice. If there's a leak, no bar is silent. A pan that has joined plays all of its drips to the end, and by the third bar all have joined (`piece`). | The order in which the pans join, the pitches, the tuning and the playing, and that ten pans at once don't clip. |
 | A hint says nothing false. | It points out a mistake exactly when there's a wrong mark or a ruled-out answer, and at such a tile. Any other hint is about an unmarked tile. Its options are just those that the silences leave, and its reasons are true of that tile and leave only the answer (`hint`). | Putting that into words, including the count of options and what a reason says of the line's other tiles. That there's always a hint until the attic is solved. |
-
+| Writing one note doesn't lose another. | Marking or ruling out a rhythm changes only that tile's mark and that rhythm's crossing. A number key changes only the mark, Erase only its tile, and a jot only its beat (`sheet`). | Which rhythm a number key picks, what a jot becomes, and that each control makes the right edit. That an edit or an Undo keeps what another tab has saved. |
 A solver that never guesses checks each attic every time it's made into a puzzle, and refuses it unless the clues settle every tile. The proof is that whatever it accepts has one answer. It's only tested that it accepts the tour's attics, and that the search for a fresh attic ends.
 
 The proofs are about calls that return, and take Stet's libraries on trust. Those about the player also rely on Stet's experimental model of a page. Saving, Undo, addresses, keys and everything that's drawn are tested, and not proved.
 
-The page tests listen through a fake speaker. test/speaker.mjs listens to the real one, by rendering the built page's Web Audio offline in Chromium. Its timers run a little late, but its clock stands still while the page computes, so it can't notice slow synthesis. That was timed by hand: a new pitch takes about 4 ms, and all of a beat's have to fit in the speaker's lead of 90 ms. Nobody has yet judged the sound by ear.
+The page tests listen through a fake speaker. The scripts in test/ listen to the real one, by rendering the built page's Web Audio offline in Chromium. Its timers run a little late, and a test can stall the page or slow its synthesis. They don't measure real speed. By hand, a dense piece kept time with the processor slowed four times, though it took a second to start. At six times, about one beat in seven came late, since the page fell behind by more than the speaker's lead of 90 ms. Nobody has yet judged the sound by ear.
 
 ## The code
 
