@@ -17,16 +17,30 @@ It's written in Stet, whose pages are experimental. It has only been tried in Ch
     stet prove            # proves the claims
     stet release          # writes the site to site/dist
 
-## Questions for the owner
+## Your work and the keys
 
-The spec doesn't settle these.
+These must always hold:
 
-- **Should Start over ask first?** It clears the attic at one click, beside Erase, and can't be undone after a reload or a visit to another attic.
-- **Should saved work be harder to lose?** It's all one record. If any of it can't be read, as after a rollback, every attic opens blank with no message, though the old text is kept aside. A browser that's killed can also lose its last minute. A record for each attic would mend both, but existing saves would have to be moved.
-- **Should Attics list unfinished fresh attics?** Their work is kept, but once another is opened, only the address leads back.
-- **Should a hint show every step?** What it says is true, but "No other tile can make the drip" may rest on reasoning that it leaves out. That's so for 5 of the tour's hints, and about one in five in a tempest. The whole chain would be much longer.
-- **Should the keys follow Rule out, and Tab?** D and the numbers mark the highlighted tile, even while Rule out is on or Tab has moved to another tile. They could cross off instead, and act on the focused tile.
-- **Should the playhead wait for wireless headphones?** It doesn't allow for a device's own delay, which could be most of a brisk beat. That needs trying on real hardware.
+- Nothing that happens to one attic's saved work changes another attic's work or lamp.
+- While Rule out is on, D and the numbers never give a tile a mark, and change only the selected tile.
+- Start over clears only the attic that it asked about, and only once the player agrees.
+
+And these are the other rules:
+
+- **An attic whose saved work can't be read** opens blank, with a notice. It can be played and saved as usual, and the unreadable text is kept aside. Work from when all attics shared one record carries over, but for any attic that's spoiled in it. If none of it can be read, the notice says so.
+- **Of the tiles, Tab stops only on the selected one,** and the arrows reach the others. A tile that has the focus is always the selected one.
+- **While Rule out is on,** D crosses off dry, or restores it. A number crosses off every rhythm of its spacing, or restores them if they're all crossed off. Either is one step for Undo. A mark that gets crossed off comes off.
+- **Start over asks first,** unless nothing is written. Undo brings the work back, and a lit lamp stays lit. If another attic opens meanwhile, the question goes.
+- **Attics lists as Unfinished** each fresh or daily attic that has a mark, a crossing or a jot, and has never been solved. They go from Drizzle to Tempest, and then by rising number.
+- **An address that names no attic** opens the last one that was open, or else the first, with a notice. An address with no attic in it gets none.
+- **A notice** about saved work or a link can be dismissed, and goes when another attic is opened.
+
+## Limits
+
+- A hint may leave out steps. What it says is true, but "No other tile can make the drip" may rest on reasoning that it doesn't show. That's so for 5 of the tour's hints, and about one in five in a tempest.
+- The playhead doesn't allow for the delay of wireless headphones, which could be most of a brisk beat.
+- A browser that's killed may lose its last minute of work.
+- A very slow device may play late.
 
 ## The rules, and what's proved
 
