@@ -78,3 +78,19 @@ test "holding a key does what one press does, apart from the arrows, Undo and Re
   if key is "up" | "down" | "left" | "right" | "ctrl+z" | "ctrl+shift+z" { tapped.press(key) }
   expect held.screen() == tapped.screen()
 }
+
+test "Tab passes over the other tiles, and the focus keeps to the selected one" {
+  tab = open_tab("/?attic=4")
+  tab.click(css("#tile-A1"))
+  tab.press("tab")
+  expect tab.is_focused("Play row A") and tab.is_visible("Tile A1")
+  for _ in 0..30 {
+    if not tab.is_focused("every 3 from beat 1") { tab.press("tab") }
+  }
+
+  for key in "enter down d".words() { tab.press(key) }
+  expect marks(tab) == ["every 3 from beat 1", "unknown", "dry", "unknown"]
+  expect tab.is_focused(css("#tile-B1"))
+  tab.press("h")
+  expect tab.is_visible("Tile A2") and tab.is_focused(css("#tile-A2"))
+}
