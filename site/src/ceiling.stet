@@ -35,7 +35,9 @@ view CeilingTile(spot: Spot) {
     id="tile-{@name}"
     aria-label="{@name}: {@mark?.describe() else "unknown"}"
     aria-current={spot == game.selected}
+    tabindex={if spot == game.selected { 0 } else { -1 }}
     on.click={game.select(spot)}
+    on.focus={game.select(spot)}
   >
     <span class="name">{@name}</span>
     if player.struck.any(note => note.spot == spot) {

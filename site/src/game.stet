@@ -1,5 +1,6 @@
 // The puzzle that's being played, and the player's work on it.
 import json { Json }
+import page
 import storage
 import extra/undo
 import ./address
@@ -53,7 +54,26 @@ pub fn is_matched(line: Line) -> Bool { @guess.strip(line) == clue(line) }
 
 pub fn was_ever_solved(other: Level) -> Bool { @progress.value.solved.has(other.id()) }
 
-pub fn select(spot: Spot) { @selection = (@level, spot) }
+pub fn select(spot: Spot) {
+  @selection = (@level, spot)
+  bring_focus_along()
+}
+
+pub fn focus_selected() { Window.focus(selected_id()) }
+
+fn selected_id() -> Text { "tile-{@grid.name_of(@selected)}" }
+
+// The keys act on the selected tile, so no other may be left with the focus.
+fn bring_focus_along() {
+  if page.exists(".tile:focus:not(#{selected_id()})") { focus_selected() }
+}
+
+task bring_focus_to_new_level {
+  restart on @level
+
+  await next_draw()
+  bring_focus_along()
+}
 
 pub fn toggle_mark(tile: Tile) { change((it, spot) => it.toggle_mark(spot, tile)) }
 

@@ -67,3 +67,11 @@ test "a hint fills in its own tile, even after another has been selected" {
   tab.click("Fill in B1 for me")
   expect marks(tab) == ["unknown", "unknown", "dry", "unknown"]
 }
+
+test "H brings the hint into a phone's window, though the focus moves to its tile" {
+  tab = open_tab("/?attic=4")
+  tab.resize(340, 500)
+  tab.press_in(css("#tile-A1"), "h")
+  card = tab.bounding_box(css(".hint"))
+  expect tab.is_focused(css("#tile-B1")) and 0.0 <= card.y <= 501.0 - card.height
+}

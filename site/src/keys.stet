@@ -64,5 +64,5 @@ pub fn press(event: KeyEvent) {
 
 fn move(down: Int, across: Int) {
   game.select(game.grid.moved(game.selected, down, across))
-  Window.focus("tile-{game.grid.name_of(game.selected)}")
+  game.focus_selected()
 }
