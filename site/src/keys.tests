@@ -94,3 +94,19 @@ test "Tab passes over the other tiles, and the focus keeps to the selected one" 
   tab.press("h")
   expect tab.is_visible("Tile A2") and tab.is_focused(css("#tile-A2"))
 }
+
+test "with Rule out on, D and a number cross off, each as one step" {
+  tab = open_tab("/?attic=4")
+  tab.click("every 4 from beat 2")
+  tab.right_click("every 4 from beat 1")
+  tab.click("Rule out")
+  tab.press("d")
+  expect marks(tab)[0] == "every 4 from beat 2" and tab.texts(css(".ruled-out")) == ["dry", "1"]
+  for (key, left) in [("4", 11), ("4", 15), ("ctrl+z", 11)] {
+    tab.press(key)
+    expect tab.texts(css("#tile-A1 .left")) == ["{left} left"]
+  }
+
+  tab.press("ctrl+z")
+  expect marks(tab)[0] == "every 4 from beat 2" and tab.texts(css(".ruled-out")) == ["dry", "1"]
+}
