@@ -1,6 +1,7 @@
-import test_tabs { css, open_tab }
+import test_tabs { css, open_tab, role }
 import ./listening { FakeSpeaker }
 import ./reading { marks, strip }
+import ./rhythm { Tile, all_tiles }
 import ./speaker { Speaker }
 
 with test_tabs, Speaker = FakeSpeaker {}
@@ -109,4 +110,36 @@ test "with Rule out on, D and a number cross off, each as one step" {
 
   tab.press("ctrl+z")
   expect marks(tab)[0] == "every 4 from beat 2" and tab.texts(css(".ruled-out")) == ["dry", "1"]
+}
+
+fn key_for(tile: Tile) -> Text {
+  if tile is :leak(leak) { "{leak.spacing.beats}" } else { "d" }
+}
+
+test "with Rule out on, any run of keys only crosses off and restores, on the selected tile" (
+  marked: Tile,
+  clicked: Tile,
+  pressed: [Tile; 4],
+) {
+  set_time_limit(120s)
+  tab = open_tab("/?attic=4")
+  for key in "3 down d right".words() { tab.press(key) }
+  tab.click(role(:button, marked.describe()))
+  tab.click("Rule out")
+  tab.click(role(:button, clicked.describe()))
+  var crossed: List<Tile> = [clicked], has_mark = marked != clicked
+  for key in pressed.map(key_for) {
+    tab.press(key)
+    named = all_tiles.filter(tile => key_for(tile) == key)
+    restores = named.all(tile => crossed.has(tile))
+    if restores { crossed.retain(tile => not named.has(tile)) } else { crossed.extend(named) }
+    if crossed.has(marked) { has_mark = false }
+
+    mark: Text = if has_mark { marked.describe() } else { "unknown" }
+    expect marks(tab) == ["every 3 from beat 1", "unknown", "dry", mark]
+    screen = tab.screen()
+    for tile in all_tiles {
+      expect screen.contains("[{tile.describe()}, ruled out]") == crossed.has(tile)
+    }
+  }
 }
