@@ -9,8 +9,12 @@ var pointed_at: Tile? = none
 // The rhythm whose beats are lit on the strips.
 pub live tried = @pointed_at else game.sheet.notes(game.selected).mark else Tile.dry
 
-fn choose(tile: Tile) {
+pub fn choose(tile: Tile) {
   if @is_ruling_out { game.toggle_ruled_out(tile) } else { game.toggle_mark(tile) }
+}
+
+pub fn choose_spacing(spacing: Spacing) {
+  if @is_ruling_out { game.toggle_spacing(spacing) } else { game.mark_next_leak(spacing) }
 }
 
 pub view Chooser() {

@@ -81,6 +81,8 @@ pub fn mark_next_leak(spacing: Spacing) { change((it, spot) => it.mark_next_leak
 
 pub fn toggle_ruled_out(tile: Tile) { change((it, spot) => it.toggle_ruled_out(spot, tile)) }
 
+pub fn toggle_spacing(spacing: Spacing) { change((it, spot) => it.toggle_spacing(spot, spacing)) }
+
 pub fn erase() { change((it, spot) => it.erase(spot)) }
 
 pub fn cycle_jot(line: Line, beat: Beat) { change((it, _) => it.cycle_jot(line, beat)) }

@@ -36,7 +36,14 @@ pub view Help(on.close) {
     <p>"For a real test, turn off " <b>"Written strips"</b> " and play by ear."</p>
     <details>
       <summary>"Keyboard"</summary>
-      <p>"Press a number again to start its leak a beat later. It skips what you've ruled out."</p>
+      <p>
+        "With " <b>"Rule out"</b> " off, D and the numbers mark the selected tile. Press a number "
+        "again to start its leak a beat later. It skips what you've ruled out."
+      </p>
+      <p>
+        "With " <b>"Rule out"</b> " on, D crosses off dry, and a number crosses off every rhythm "
+        "of that spacing. Press it again to restore them. A mark that gets crossed off comes off."
+      </p>
       <shortcuts.Sheet commands={keys.commands}/>
     </details>
   </dialog.Dialog>

@@ -1,5 +1,6 @@
 // The keyboard's shortcuts.
 import widgets/shortcuts { Command }
+import ./chooser
 import ./game
 import ./hint_card
 import ./player
@@ -10,7 +11,7 @@ pub type Action =
   | play_row
   | play_column
   | stop
-  | next_leak(Spacing)
+  | spacing(Spacing)
   | dry
   | erase
   | hint
@@ -32,10 +33,10 @@ const anytime: List<Command<Action>> = [
 pub const commands: List<Command<Action>> = anytime + until_solved
 
 const until_solved: List<Command<Action>> = [
-  Command { id: :next_leak(:two), label: "Every 2 beats", keys: "2" },
-  Command { id: :next_leak(:three), label: "Every 3 beats", keys: "3" },
-  Command { id: :next_leak(:four), label: "Every 4 beats", keys: "4" },
-  Command { id: :next_leak(:six), label: "Every 6 beats", keys: "6" },
+  Command { id: :spacing(:two), label: "Every 2 beats", keys: "2" },
+  Command { id: :spacing(:three), label: "Every 3 beats", keys: "3" },
+  Command { id: :spacing(:four), label: "Every 4 beats", keys: "4" },
+  Command { id: :spacing(:six), label: "Every 6 beats", keys: "6" },
   Command { id: :dry, label: "Dry", keys: "d" },
   Command { id: :erase, label: "Erase the tile", keys: "backspace" },
   Command { id: :hint, label: "Hint", keys: "h" },
@@ -53,8 +54,8 @@ pub fn press(event: KeyEvent) {
     :play_row => player.toggle(:clue(game.grid.row_of(game.selected)))
     :play_column => player.toggle(:clue(game.grid.column_of(game.selected)))
     :stop => player.stop()
-    :next_leak(spacing) => game.mark_next_leak(spacing)
-    :dry => game.toggle_mark(:dry)
+    :spacing(spacing) => chooser.choose_spacing(spacing)
+    :dry => chooser.choose(:dry)
     :erase => game.erase()
     :hint => hint_card.ask()
     :undo => game.step_back()

@@ -2,7 +2,7 @@
 import json { Json }
 import ./attic { Attic, Pulse, Strip }
 import ./grid { Grid, Line, Spot }
-import ./rhythm { Beat, Spacing, Tile, leaks_every, loop_beats }
+import ./rhythm { Beat, Leak, Spacing, Tile, leaks_every, loop_beats }
 
 // `mark` is what the player takes a tile to be, if they've decided.
 pub type TileNotes { pub readonly mark: Tile? = none, pub readonly ruled_out: List<Tile> = [] }
@@ -79,6 +79,36 @@ pub fn Sheet.toggle_ruled_out(edit self, spot: Spot, tile: Tile) {
   var ruled_out = notes.ruled_out.filter(other => other != tile)
   if not notes.ruled_out.has(tile) { ruled_out.push(tile) }
   @write(spot, TileNotes { mark: if notes.mark == tile { none } else { notes.mark }, ruled_out })
+}
+
+// Rules out every rhythm of a spacing, or restores them if they're all ruled out already.
+pub fn Sheet.toggle_spacing(edit self, spot: Spot, spacing: Spacing) {
+  spec restores = every leak: Leak {
+    if leak.spacing == spacing { (old self).rules_out(spot, :leak(leak)) }
+  }
+
+  claim every tile: Tile {
+    if tile is :leak(leak) and leak.spacing == spacing {
+      @rules_out(spot, tile) == not restores
+    } else {
+      @rules_out(spot, tile) == (old self).rules_out(spot, tile)
+    }
+  }
+
+  // The tile is never given a mark, and loses one only by its being ruled out.
+  claim if (old self).notes(spot).mark is some(tile) and not @rules_out(spot, tile) {
+    @notes(spot).mark == tile
+  } else {
+    @notes(spot).mark is none
+  }
+
+  claim @differs_only_at(spot, old self)
+
+  (notes, leaks) = (@notes(spot), leaks_every(spacing))
+  var ruled_out = notes.ruled_out.filter(tile => not leaks.has(tile))
+  if not leaks.all(tile => notes.ruled_out.has(tile)) { ruled_out.extend(leaks) }
+  mark = if notes.mark is some(tile) and leaks.has(tile) { none } else { notes.mark }
+  @write(spot, TileNotes { mark, ruled_out })
 }
 
 pub fn Sheet.erase(edit self, spot: Spot) {
