@@ -1,0 +1,56 @@
+import test_tabs { BrowserTab, css, open_blank_tab, open_tab, role }
+import ./listening { FakeSpeaker }
+import ./reading { mark, marks }
+import ./samples { fourth_sheet, old_progress }
+import ./speaker { Speaker }
+
+with test_tabs, Speaker = FakeSpeaker {}
+
+type Saver = old_page | this_page
+
+// Attic 1 is solved, and 4 and 5 each have a mark.
+fn tab_with_work(saver: Saver) -> BrowserTab {
+  tab = open_blank_tab()
+  match saver {
+    :old_page => tab.store(:local, "progress", old_progress)
+    :this_page => for (id, name, code) in [(1, "A2", "4@1"), (4, "A1", "3@1"), (5, "A1", "-")] {
+      tab.visit("/?attic={id}")
+      mark(tab, name, code)
+    }
+  }
+
+  tab
+}
+
+fn spoil(tab: BrowserTab, part: Str, spoiled: Str) {
+  for key in tab.stored_keys(:local) {
+    text = tab.stored(:local, key) else continue
+    if text.contains(part) { tab.store(:local, key, text.replace(part, spoiled)) }
+  }
+}
+
+fn lamps(tab: BrowserTab) -> List<Text> {
+  tab.click("Attics")
+  lit = tab.texts(css(".lit text"))
+  tab.click("Close")
+  lit
+}
+
+fn is_kept(tab: BrowserTab, part: Str) -> Bool {
+  tab.stored_keys(:local).any(key => tab.stored(:local, key)?.contains(part) == true)
+}
+
+test "a spoiled attic opens blank and can be saved again, and the others are as they were" {
+  tab = tab_with_work(each(Saver.all))
+  spoil(tab, "three", "five")
+  tab.visit("/?attic=4")
+  expect marks(tab) == ["unknown", "unknown", "unknown", "unknown"]
+  mark(tab, "B1", "-")
+  tab.reload()
+  expect marks(tab) == ["unknown", "unknown", "dry", "unknown"]
+  expect is_kept(tab, fourth_sheet.replace("three", "five"))
+  tab.visit("/?attic=5")
+  expect marks(tab)[0] == "dry"
+  tab.visit("/?attic=1")
+  expect tab.is_visible("Every leak is found.") and lamps(tab) == ["1"]
+}
