@@ -54,3 +54,33 @@ test "a spoiled attic opens blank and can be saved again, and the others are as 
   tab.visit("/?attic=1")
   expect tab.is_visible("Every leak is found.") and lamps(tab) == ["1"]
 }
+
+type Place = Int where 0 <= it <= fourth_sheet.size
+
+table Scrap | text: Str {
+  nothing   | ""
+  word      | "five"
+  quote     | `"`
+  comma     | ","
+  opening   | `{`
+  closing   | `}`
+  bracket   | "]"
+}
+
+test "no damage to one attic's saved work reaches another's work or lamp" (
+  saver: Saver,
+  from: Place,
+  to: Place,
+  scraps: [Scrap; 3],
+) {
+  set_time_limit(120s)
+  tab = tab_with_work(saver)
+  junk = scraps.map(scrap => scrap.text).join("")
+  spoil(tab, fourth_sheet, "{fourth_sheet[..from]}{junk}{fourth_sheet[to..]}")
+  tab.visit("/?attic=4")
+  mark(tab, "B2", "2@1")
+  tab.visit("/?attic=5")
+  expect marks(tab) == ["dry", "unknown", "unknown", "unknown", "unknown", "unknown"]
+  tab.visit("/?attic=1")
+  expect tab.is_visible("Every leak is found.") and lamps(tab) == ["1"]
+}
