@@ -21,6 +21,11 @@ pub Sheet is Json
 
 pub fn Sheet.new() -> Sheet { Sheet {} }
 
+// A misspelled field makes the text unreadable, where skipping it would lose notes unnoticed.
+pub fn Sheet.from_saved(text: Str) -> Sheet? {
+  json.decode_saved<Sheet>(text) catch _ { return none }
+}
+
 pub fn Sheet.notes(self, spot: Spot) -> TileNotes { @tiles.get(spot) else TileNotes {} }
 
 // The attic that the marks describe. A tile with no mark counts as dry.
