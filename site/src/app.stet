@@ -7,15 +7,20 @@ import ./help { Help }
 import ./house { House }
 import ./keys
 import ./notebook { Notebook }
+import ./notice { Notices }
 import ./picker { Picker }
 import ./player
 import ./preferences
 import ./speaker { Speaker, WebAudio }
+import ./saves
 
 with Speaker = WebAudio {}
 
 // So the claims of `player.play` are about all that the speaker is ever given.
 claim never uses Speaker.play except [player.play]
+
+// So no attic's records are written but as `saves.write` claims.
+claim never uses saves.put except [saves.write]
 
 view Page() {
   var is_picking = false
@@ -31,6 +36,7 @@ view Page() {
         <Icon name={icons.circle_question_mark}/><span class="wide-only">"How to play"</span>
       </button>
     </header>
+    <Notices/>
     <main>
       <p class="lesson" id="lesson" tabindex="-1">
         if game.is_solved {

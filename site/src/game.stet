@@ -1,5 +1,4 @@
 // The puzzle that's being played, and the player's work on it.
-import json { Json }
 import page
 import storage
 import extra/undo
@@ -10,15 +9,10 @@ import ./level { Level }
 import ./player
 import ./preferences
 import ./rhythm { Beat, Spacing, Tile }
+import ./saves
 import ./sheet { Sheet }
 
-// Levels are named here by their ids.
-data Progress { sheets: Map<Text, Sheet> = Map(), solved: List<Text> = [] }
-
-Progress is Json
-
-live progress =
-  storage.slot("progress", Progress {}, on.outside_change: forget_history_if_stale(@sheet))
+live other_tabs = storage.watch("", on.outside_change: catch_up())
 
 pub var history = undo.History<Sheet>.new()
 
@@ -28,7 +22,7 @@ var left_sheet = Sheet()
 pub live level = address.level
 pub live puzzle = @level.puzzle()
 pub live grid = @puzzle.answer.grid
-pub live sheet: Sheet = @progress.value.sheets.get(@level.id()) else Sheet()
+pub live sheet: Sheet = saves.work(@level).sheet else Sheet()
 pub live guess = @sheet.guess(@grid)
 pub live is_solved = @puzzle.is_solved_by(@guess)
 
@@ -52,7 +46,7 @@ pub fn written(line: Line) -> Strip {
 
 pub fn is_matched(line: Line) -> Bool { @guess.strip(line) == clue(line) }
 
-pub fn was_ever_solved(other: Level) -> Bool { @progress.value.solved.has(other.id()) }
+pub fn was_ever_solved(other: Level) -> Bool { saves.work(other).is_lit }
 
 pub fn select(spot: Spot) {
   @selection = (@level, spot)
@@ -115,6 +109,11 @@ fn restore(wanted: Sheet) {
   @left_sheet = after
 }
 
+fn catch_up() {
+  saves.read_again()
+  forget_history_if_stale(@sheet)
+}
+
 // Once another tab has changed this attic's sheet, Undo would erase its work.
 fn forget_history_if_stale(saved: Sheet) {
   if saved != @left_sheet { @history.clear() }
@@ -129,17 +128,14 @@ task forget_history_on_leaving {
 // Changes the newest saved sheet, which this tab may not have seen, and returns it as it was before
 // and after.
 fn save(make_change: pure fn(edit Sheet)) -> (Sheet, Sheet) {
-  (id, open_puzzle) = (@level.id(), @puzzle)
-  (before, after, is_win) = @progress.change(it => {
-    found = copy it.sheets.get(id) else Sheet()
-    var changed = copy found
-    make_change(edit changed)
-    wins = changed != found and open_puzzle.is_solved_by(changed.guess(open_puzzle.answer.grid))
-    if wins and not it.solved.has(id) { it.solved.push(id) }
-    if changed == Sheet() { _ = it.sheets.swap_remove(id) } else { it.sheets[id] = changed }
-    (found, changed, wins)
-  })
+  saves.read_again()
+  before = copy @sheet
+  var after = copy before
+  make_change(edit after)
+  if after == before { return (before, after) }
 
+  is_win = @puzzle.is_solved_by(after.guess(@grid))
+  saves.save(@level, after, is_win)
   if is_win {
     player.play(:piece)
     Window.focus("finale")

@@ -1,3 +1,4 @@
+import json
 import test_tabs { BrowserTab, open_tab }
 import ./listening { FakeSpeaker }
 import ./reading { mark, marks }
@@ -5,16 +6,16 @@ import ./speaker { Speaker }
 
 with test_tabs, Speaker = FakeSpeaker {}
 
-fn stored(tab: BrowserTab) -> Progress {
-  text = tab.stored(:local, "progress") else return Progress {}
-  json.try_decode<Progress>(text) else panic("the saved work can't be read")
+fn stored(tab: BrowserTab, id: Str) -> Sheet {
+  text = tab.stored(:local, "sheet/{id}") else return Sheet()
+  json.try_decode<Sheet>(text) else panic("the saved work can't be read")
 }
 
 // Saves as another tab would. A tab that's frozen, or in the back/forward cache, doesn't hear it.
 fn mark_dry_elsewhere(tab: BrowserTab, id: Str, spot: Spot, is_heard: Bool) {
-  var work = stored(tab)
-  work.sheets.get_or_insert(id, Sheet()).toggle_mark(spot, :dry)
-  tab.store(:local, "progress", json.encode(work), is_heard: is_heard)
+  var work = stored(tab, id)
+  work.toggle_mark(spot, :dry)
+  tab.store(:local, "sheet/{id}", json.encode(work), is_heard: is_heard)
 }
 
 test "a mark doesn't erase one that this tab never heard of" {
@@ -49,13 +50,11 @@ type OtherSpot = Int where 4 <= it < 16
 
 type Step = press(Key) | elsewhere(spot: OtherSpot, is_heard: Bool)
 
-fn take_step(tab: BrowserTab, step: Step) -> Progress {
+fn take_step(tab: BrowserTab, step: Step) {
   match step {
     :press(key) => tab.press(key.chord)
     :elsewhere(spot, is_heard) => mark_dry_elsewhere(tab, "12", spot, is_heard)
   }
-
-  stored(tab)
 }
 
 test "no edit, Undo or Redo changes a tile that another tab has saved" (steps: [Step; 12]) {
@@ -63,7 +62,8 @@ test "no edit, Undo or Redo changes a tile that another tab has saved" (steps: [
   tab = open_tab("/?attic=12")
   var theirs = Sheet()
   for step in steps {
-    saved = take_step(tab, step).sheets.get("12") else Sheet()
+    take_step(tab, step)
+    saved = stored(tab, "12")
     if step is :elsewhere(spot, _) { theirs.toggle_mark(spot, :dry) }
     for spot in 4..16 { expect saved.notes(spot) == theirs.notes(spot) }
   }
@@ -74,7 +74,8 @@ test "Undo and Redo retrace every step, whatever is saved for another attic" (st
   tab = open_tab("/?attic=4")
   var versions: List<Sheet> = [Sheet()], at = 0
   for step in steps {
-    saved = take_step(tab, step).sheets.get("4") else Sheet()
+    take_step(tab, step)
+    saved = stored(tab, "4")
     match step {
       :press(:undo) => at = max(at - 1, 0)
       :press(:redo) => at = min(at + 1, versions.size - 1)

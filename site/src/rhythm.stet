@@ -27,7 +27,9 @@ pub Tile is Json
 pub const all_tiles: List<Tile> = [Tile.dry] + Spacing.all.flat_map(spacing => leaks_every(spacing))
 
 pub fn leaks_every(spacing: Spacing) -> List<Tile> {
-  claim every tile: Tile { result.has(tile) == (tile is :leak(leak) and leak.spacing == spacing) }
+  claim every tile: Tile {
+    result.has(tile) == (tile is :leak(leak) and leak.spacing == spacing)
+  }
 
   List.filled_by(spacing.beats, first => Tile.leak(Leak { spacing, first }))
 }

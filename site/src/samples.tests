@@ -24,5 +24,4 @@ pub const fourth_sheet =
   `{"tiles":[[0,{"mark":{"leak":{"spacing":"three","first":0}},"ruled_out":[]}]],"jots":[]}`
 
 // What the page saved as "progress", when all attics shared that record.
-pub const old_progress =
-  `{"sheets":{"1":{"tiles":[[1,{"mark":{"leak":{"spacing":"four","first":0}},"ruled_out":[]}]],"jots":[]},"4":{"tiles":[[0,{"mark":{"leak":{"spacing":"three","first":0}},"ruled_out":[]}]],"jots":[]},"5":{"tiles":[[0,{"mark":"dry","ruled_out":[]}]],"jots":[]}},"solved":["1"]}`
+pub const old_progress = `{"sheets":{"1":{"tiles":[[1,{"mark":{"leak":{"spacing":"four","first":0}},"ruled_out":[]}]],"jots":[]},"4":{"tiles":[[0,{"mark":{"leak":{"spacing":"three","first":0}},"ruled_out":[]}]],"jots":[]},"5":{"tiles":[[0,{"mark":"dry","ruled_out":[]}]],"jots":[]}},"solved":["1"]}`

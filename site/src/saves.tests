@@ -84,3 +84,57 @@ test "no damage to one attic's saved work reaches another's work or lamp" (
   tab.visit("/?attic=1")
   expect tab.is_visible("Every leak is found.") and lamps(tab) == ["1"]
 }
+
+test "work from the shared record carries over, and doesn't come back once it's cleared" {
+  tab = tab_with_work(:old_page)
+  tab.visit("/?attic=5")
+  expect marks(tab)[0] == "dry" and tab.count(role(:alert)) == 0
+  tab.click("Start over")
+  tab.reload()
+  expect marks(tab)[0] == "unknown"
+  tab.visit("/?attic=4")
+  expect marks(tab)[0] == "every 3 from beat 1" and tab.count(role(:alert)) == 0
+  tab.visit("/?attic=1")
+  expect tab.is_visible("Every leak is found.") and lamps(tab) == ["1"]
+}
+
+test "an attic that's spoiled twice keeps its lamp, and both texts are kept aside" {
+  tab = tab_with_work(:this_page)
+  spoil(tab, "four", "first damage")
+  tab.visit("/?attic=1")
+  mark(tab, "A1", "6@1")
+  spoil(tab, "six", "second damage")
+  mark(tab, "B1", "-")
+  expect is_kept(tab, "first damage") and is_kept(tab, "second damage") and lamps(tab) == ["1"]
+}
+
+test "the page says when a save is refused, and the next one makes up for it" {
+  tab = open_tab("/?attic=1")
+  tab.set_storage_full(true)
+  mark(tab, "A2", "4@1")
+  expect tab.texts(css(".notice p")) == ["Your changes couldn't be saved on this device."]
+  if each(true, false) {
+    tab.click("Dismiss")
+    expect tab.count(role(:alert)) == 0
+  }
+
+  tab.set_storage_full(false)
+  tab.click("Next attic")
+  mark(tab, "A1", "-")
+  expect tab.count(role(:alert)) == 0
+  tab.visit("/?attic=1")
+  expect tab.is_visible("Every leak is found.") and lamps(tab) == ["1"]
+}
+
+test "a save that was refused isn't made later over another tab's work" {
+  tab = open_tab("/?attic=4")
+  tab.set_storage_full(true)
+  mark(tab, "B1", "-")
+  tab.click("Attics")
+  tab.click("5. The Box Room")
+  expect tab.count(role(:alert)) == 1
+  tab.set_storage_full(false)
+  tab.store(:local, "sheet/4", fourth_sheet, is_heard: each(true, false))
+  mark(tab, "A1", "-")
+  expect tab.stored(:local, "sheet/4") == fourth_sheet
+}
