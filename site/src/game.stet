@@ -22,7 +22,9 @@ var left_sheet = Sheet()
 pub live level = address.level
 pub live puzzle = @level.puzzle()
 pub live grid = @puzzle.answer.grid
-pub live sheet: Sheet = saves.work(@level).sheet else Sheet()
+live saved_sheet = saves.work(@level).sheet
+pub live is_unreadable = @saved_sheet is none
+pub live sheet: Sheet = @saved_sheet else Sheet()
 pub live guess = @sheet.guess(@grid)
 pub live is_solved = @puzzle.is_solved_by(@guess)
 

@@ -20,6 +20,8 @@ pub fn marks(tab: BrowserTab) -> List<Text> {
     .map(name => tab.name_of(css("#tile-{name}")).replace("{name}: ", ""))
 }
 
+pub fn notices(tab: BrowserTab) -> List<Text> { tab.texts(css("[role=alert] p")) }
+
 pub fn matched_pans(tab: BrowserTab) -> Text { tab.texts(css(".pan:has(.matched) text")).join("") }
 
 // The marks round a pan's rim, clockwise from the top.

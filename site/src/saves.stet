@@ -24,6 +24,15 @@ pub var has_failed = false
 live old_text: Text? = @stored.get(old_key)
 live earlier = @old_text.map(text => OldSave.parse(text)) else OldSave {}
 
+// The shared record's loss is news until the next save, which keeps its text aside.
+pub live loss: Loss? = if @earlier.loss is none or @stored.has(aside_key(old_key)) {
+  none
+} else if @stored.any((key, _) => key.starts_with(sheet_prefix)) {
+  Loss.partial
+} else {
+  @earlier.loss
+}
+
 pub fn work(level: Level) -> Work {
   @unsaved.get(level.id()) else read_work(@stored, @earlier, level.id())
 }
@@ -82,19 +91,23 @@ fn write(id: Str, wanted: Work) -> Bool {
 
   if wanted.is_lit and not put("{lamp_prefix}{id}", "true") { return false }
   key = "{sheet_prefix}{id}"
-  if @stored.get(key) is some(text) and Sheet.from_saved(text) is none {
-    if not put(aside_key(key, text), text) { return false }
-  }
+  is_spoiled = @stored.get(key) is some(text) and Sheet.from_saved(text) is none
+  if is_spoiled and not keep_aside(key) { return false }
+  if not put(key, json.encode(wanted.sheet)) { return false }
 
-  put(key, json.encode(wanted.sheet))
+  // The original stays where it is, so this copy needn't fit.
+  if @loss is not none { _ = keep_aside(old_key) }
+  true
 }
 
-// Where to keep an unreadable text, without replacing another.
-fn aside_key(key: Str, text: Str) -> Text {
+fn keep_aside(key: Str) -> Bool { put(aside_key(key), copy @stored[key]) }
+
+// Where to keep a record's text, without replacing another.
+fn aside_key(key: Str) -> Text {
   var number = 1
   loop {
     aside = "{aside_prefix}{key}/{number}"
-    if not @stored.has(aside) or @stored.get(aside) == text { return aside }
+    if not @stored.has(aside) or @stored.get(aside) == @stored.get(key) { return aside }
     number += 1
   }
 }

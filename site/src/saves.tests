@@ -1,10 +1,12 @@
 import test_tabs { BrowserTab, css, open_blank_tab, open_tab, role }
 import ./listening { FakeSpeaker }
-import ./reading { mark, marks }
+import ./reading { mark, marks, notices }
 import ./samples { fourth_sheet, old_progress }
 import ./speaker { Speaker }
 
 with test_tabs, Speaker = FakeSpeaker {}
+
+const unreadable = "This attic's saved work couldn't be read, so it has opened blank."
 
 type Saver = old_page | this_page
 
@@ -45,13 +47,15 @@ test "a spoiled attic opens blank and can be saved again, and the others are as 
   spoil(tab, "three", "five")
   tab.visit("/?attic=4")
   expect marks(tab) == ["unknown", "unknown", "unknown", "unknown"]
+  expect notices(tab) == [unreadable]
   mark(tab, "B1", "-")
   tab.reload()
-  expect marks(tab) == ["unknown", "unknown", "dry", "unknown"]
+  expect marks(tab) == ["unknown", "unknown", "dry", "unknown"] and notices(tab).is_empty()
   expect is_kept(tab, fourth_sheet.replace("three", "five"))
   tab.visit("/?attic=5")
-  expect marks(tab)[0] == "dry"
+  expect marks(tab)[0] == "dry" and notices(tab).is_empty()
   tab.visit("/?attic=1")
+  expect notices(tab).is_empty()
   expect tab.is_visible("Every leak is found.") and lamps(tab) == ["1"]
 }
 
@@ -112,7 +116,7 @@ test "the page says when a save is refused, and the next one makes up for it" {
   tab = open_tab("/?attic=1")
   tab.set_storage_full(true)
   mark(tab, "A2", "4@1")
-  expect tab.texts(css(".notice p")) == ["Your changes couldn't be saved on this device."]
+  expect notices(tab) == ["Your changes couldn't be saved on this device."]
   if each(true, false) {
     tab.click("Dismiss")
     expect tab.count(role(:alert)) == 0
@@ -137,4 +141,40 @@ test "a save that was refused isn't made later over another tab's work" {
   tab.store(:local, "sheet/4", fourth_sheet, is_heard: each(true, false))
   mark(tab, "A1", "-")
   expect tab.stored(:local, "sheet/4") == fourth_sheet
+}
+
+test "a spoiled attic's notice keeps to that attic, and can be dismissed" {
+  tab = tab_with_work(each(Saver.all))
+  tab.visit("/?attic=4")
+  spoil(tab, "three", "five")
+  expect notices(tab) == [unreadable]
+  tab.click("Attics")
+  tab.click("5. The Box Room")
+  expect notices(tab).is_empty()
+  tab.back()
+  expect notices(tab) == [unreadable]
+  tab.click("Dismiss")
+  expect notices(tab).is_empty()
+}
+
+test "if none of the work can be read, the page says so as it opens, until there's a new save" {
+  text = each("not json", `{"sheets":{"4":7},"solved":[]}`)
+  tab = open_blank_tab()
+  tab.store(:local, "progress", text)
+  tab.visit("/?attic=4")
+  expect notices(tab) == ["Your saved work couldn't be read at all, so none of it is here."]
+  tab.click("Attics")
+  tab.click("5. The Box Room")
+  expect notices(tab).is_empty()
+  mark(tab, "A1", "-")
+  tab.reload()
+  expect marks(tab)[0] == "dry" and notices(tab).is_empty() and is_kept(tab, text)
+}
+
+test "a shared record that's been cut short keeps what's left, and says that some is lost" {
+  tab = open_blank_tab()
+  tab.store(:local, "progress", old_progress.cut_text(`"5"`).0)
+  tab.visit("/?attic=4")
+  expect marks(tab)[0] == "every 3 from beat 1"
+  expect notices(tab) == ["Some saved work couldn't be read, so marks or lamps may be missing."]
 }
