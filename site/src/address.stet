@@ -14,7 +14,12 @@ live last_opened = storage.slot("last-attic", Text("1"))
 // This is read just once, so that another tab can't change this one's level.
 var opening = Level.from_id(@last_opened.value) else Level.tour(0)
 
-pub live level = Level.from_id(router.query("attic") else "") else @opening
+live named_id = router.query("attic") else ""
+
+pub live level = Level.from_id(@named_id) else @opening
+
+// This is read before the address is put right.
+pub var came_by_bad_link = not @named_id.is_empty() and Level.from_id(@named_id) is none
 
 task remember_level {
   restart on @level

@@ -1,5 +1,5 @@
 import test_tabs { css, open_tab }
-import ./reading { ring, solve }
+import ./reading { notices, ring, solve }
 import ./tour
 
 with test_tabs
@@ -21,6 +21,33 @@ test "each pan shows the mixture of its own line" {
 test "an address that names no attic opens the first" {
   tab = open_tab(each("/", "/?attic=13", "/?attic=hail-1", "/?attic=99999999999999999999"))
   expect tab.is_visible("First Drop")
+}
+
+test "such an address gets a notice, until that's dismissed or another attic is opened" {
+  tab = open_tab(each("/?attic=tempset-7", "/?attic=13"))
+  expect tab.is_visible("First Drop")
+  expect notices(tab) == ["The link's attic wasn't found, so another has opened instead."]
+  if each(true, false) {
+    tab.click("Dismiss")
+  } else {
+    tab.click("Attics")
+    tab.click("2. Off the Beat")
+    expect notices(tab).is_empty()
+    tab.back()
+  }
+
+  expect notices(tab).is_empty()
+}
+
+test "a bad link opens the last attic, and doesn't hide that its work is spoiled" {
+  tab = open_tab("/?attic=7")
+  tab.store(:local, "sheet/7", "not json")
+  tab.visit("/?attic=13")
+  expect tab.is_visible("The Apple Loft") and notices(tab).size == 2
+}
+
+test "a good link gets no notice, and nor does an address with no attic in it" {
+  expect notices(open_tab(each("/?attic=tempest-7", "/", "/?attic=", "/?from=ann"))).is_empty()
 }
 
 test "the largest attic and its score fit a small phone" {

@@ -1,5 +1,6 @@
-// Tells the player when their work can't be read or saved.
+// Tells the player when a link's attic wasn't found, or their work can't be read or saved.
 import notices
+import ./address
 import ./game
 import ./saves
 
@@ -13,10 +14,20 @@ task tell_on_opening {
   restart on game.level
 
   @shown.clear()
+  if address.came_by_bad_link and not @has_opened {
+    tell("The link's attic wasn't found, so another has opened instead.")
+  }
+
   loss = if @has_opened { none } else { saves.loss }
   @has_opened = true
-  if loss == :total { tell("Your saved work couldn't be read at all, so none of it is here.") }
-  if loss == :partial { tell("Some saved work couldn't be read, so marks or lamps may be missing.") }
+  if loss == :total {
+    tell("Your saved work couldn't be read at all, so none of it is here.")
+  }
+
+  if loss == :partial {
+    tell("Some saved work couldn't be read, so marks or lamps may be missing.")
+  }
+
   if loss != :total and game.is_unreadable { tell(unreadable) }
 
   // The attic may yet be spoiled while it's open.
@@ -35,6 +46,7 @@ pub view Notices() {
   for text in @shown {
     <Notice on.dismiss={@shown.retain(other => other != text)}>{text}</Notice>
   }
+
   // Stet says the same in the same place if a slot, such as the preferences, can't be saved either.
   if saves.has_failed and notices.all.is_empty() {
     <Notice class="at-foot" on.dismiss={saves.forget_failure()}>
