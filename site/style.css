@@ -58,10 +58,17 @@ body::after {
 }
 
 /* The look's gray buttons are too cold for paper. */
-.light button:not(.plain, .ghost, .primary) {
+.light button:not(.plain, .ghost, .primary, .danger) {
   background: #ecd9ae;
 
   &:hover { background: var(--lamp) }
+}
+
+dialog.confirm {
+  color: var(--ink);
+  background: var(--paper);
+
+  h2 { font: 700 1.3rem var(--font-heading) }
 }
 
 dialog.sheet-of-paper {

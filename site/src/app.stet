@@ -1,4 +1,5 @@
 import icons { Icon }
+import widgets/dialog
 import widgets/tooltips
 import ./ceiling { Ceiling }
 import ./finale { Finale }
@@ -62,6 +63,7 @@ view Page() {
     </main>
     if @is_picking { <Picker on.close={@is_picking = false}/> }
     if @shows_help { <Help on.close={@shows_help = false}/> }
+    <div class="light"><dialog.ConfirmDialog/></div>
     <tooltips.Tooltips/>
   </div>
 }

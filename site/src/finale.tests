@@ -1,6 +1,6 @@
 import test_tabs { BrowserTab, css, open_tab, wait }
 import ./listening { FakeSpeaker, beats_played }
-import ./reading { mark, marks, strip }
+import ./reading { agree, mark, marks, strip }
 import ./sound { Sound }
 import ./speaker { Speaker }
 
@@ -67,9 +67,21 @@ test "starting over in the middle of the piece stops it" {
   tab = solve_fourth_attic()
   wait(1s)
   tab.click("Start over")
+  agree(tab)
   played = beats_played().size
   wait(2s)
   expect beats_played().size == played
   expect marks(tab) == ["unknown", "unknown", "unknown", "unknown"]
   expect tab.count(css(".tried")) == 0
+}
+
+test "a solved attic asks before starting over too, and Undo solves it again" {
+  tab = solve_fourth_attic()
+  tab.click("Start over")
+  tab.click("Keep my work")
+  expect tab.is_visible("Every leak is found.")
+  tab.click("Start over")
+  agree(tab)
+  tab.click("Undo")
+  expect tab.is_visible("Every leak is found.")
 }

@@ -2,6 +2,7 @@
 import page
 import storage
 import extra/undo
+import widgets/dialog
 import ./address
 import ./attic { Strip }
 import ./grid { Line, Spot }
@@ -83,7 +84,23 @@ pub fn erase() { change((it, spot) => it.erase(spot)) }
 
 pub fn cycle_jot(line: Line, beat: Beat) { change((it, _) => it.cycle_jot(line, beat)) }
 
-pub fn start_over() { change((it, _) => it = Sheet()) }
+// Only Back and Forward can open another attic meanwhile, and the dialog takes those as a no.
+pub action start_over() {
+  skip if running
+
+  catch_up()
+  if @sheet == Sheet() { return }
+  asked = @level
+  agrees = await dialog.confirm(
+    "Clear your work on {asked.title()}?",
+    detail: "Undo can bring it back, until you reload or leave this attic.",
+    accept: "Start over",
+    decline: "Keep my work",
+    is_destructive: true,
+  )
+
+  if agrees and @level == asked { change((it, _) => it = Sheet()) }
+}
 
 // `make_change` is given the sheet and the selected tile.
 fn change(make_change: pure fn(edit Sheet, Spot)) {

@@ -1,6 +1,6 @@
 import test_tabs { css, open_blank_tab, open_tab, role, wait }
 import ./listening { FakeSpeaker, beats_played }
-import ./reading { mark, marks, solve }
+import ./reading { agree, mark, marks, solve }
 import ./speaker { Speaker }
 
 with test_tabs, Speaker = FakeSpeaker {}
@@ -25,6 +25,7 @@ test "only a solved attic's lamp is lit, and starting over leaves it on" {
   tab.visit("/?attic=2")
   solve(tab, tour.stops[1].answer)
   tab.click("Start over")
+  agree(tab)
   tab.click("Attics")
   expect tab.texts(css(".lit text")) == ["2"]
 }

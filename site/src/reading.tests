@@ -14,6 +14,8 @@ pub fn solve(tab: BrowserTab, answer: Attic) {
   }
 }
 
+pub fn agree(tab: BrowserTab) { tab.click(css("dialog button", text: "Start over")) }
+
 // What each tile is marked as. Its label begins with its name, as in "A1: dry".
 pub fn marks(tab: BrowserTab) -> List<Text> {
   tab.texts(css(".tile .name"))

@@ -1,6 +1,6 @@
 import test_tabs { BrowserTab, css, open_blank_tab, open_tab, role }
 import ./listening { FakeSpeaker }
-import ./reading { mark, marks, notices }
+import ./reading { agree, mark, marks, notices }
 import ./samples { fourth_sheet, old_progress }
 import ./speaker { Speaker }
 
@@ -94,6 +94,7 @@ test "work from the shared record carries over, and doesn't come back once it's 
   tab.visit("/?attic=5")
   expect marks(tab)[0] == "dry" and tab.count(role(:alert)) == 0
   tab.click("Start over")
+  agree(tab)
   tab.reload()
   expect marks(tab)[0] == "unknown"
   tab.visit("/?attic=4")
