@@ -56,7 +56,7 @@ pub view Notices() {
 }
 
 view Notice(children: view(), on.dismiss, ...div) {
-  <div class="notice alert warning" role="alert" ...>
+  <div class="notice alert warning light" role="alert" ...>
     <p>children()</p>
     <button class="small" on.click={on.dismiss()}>"Dismiss"</button>
   </div>
