@@ -35,6 +35,14 @@ pub fn Level.lesson(self) -> Text {
   }
 }
 
+// The tour comes first, and then each weather from the lightest, by rising number.
+pub fn Level.rank(self) -> (Int, Int) {
+  match self {
+    :tour(index) => (-1, index)
+    :fresh(weather, seed) => (Int(weather), seed)
+  }
+}
+
 // An id is "3" for the tour's third attic, or "shower-41" for a fresh one.
 pub fn Level.id(self) -> Text {
   match self {

@@ -1,7 +1,10 @@
 .street,
 .weathers { display: grid; grid-template-columns: repeat(4, minmax(0, 1fr)); gap: 0.4rem }
 
+.unfinished { display: grid; grid-template-columns: repeat(auto-fill, minmax(10rem, 1fr)); gap: 0.4rem }
+
 .street button,
+.unfinished button,
 .weathers button {
   display: flex;
   flex-direction: column;

@@ -4,10 +4,13 @@ import widgets/dialog
 import ./address
 import ./game
 import ./level { Level, StopIndex }
+import ./saves
 import ./tour
 import ./weather { Weather }
 
 pub view Picker(on.close) {
+  live unfinished = saves.unfinished()
+
   <dialog.Dialog class="light sheet-of-paper" aria-label="Choose an attic" on.close={on.close()}>
     <header>
       <h2>"Choose an attic"</h2>
@@ -51,6 +54,21 @@ pub view Picker(on.close) {
       <Icon name={icons.cloud_rain}/>
       "Today's shower"
     </button>
+    if not @unfinished.is_empty() {
+      <h3>"Unfinished"</h3>
+      <div class="unfinished">
+        for level in @unfinished key level.id() {
+          <button
+            on.click={
+              address.open(level)
+              on.close()
+            }
+          >
+            "{level.title()} {level.caption()}"
+          </button>
+        }
+      </div>
+    }
   </dialog.Dialog>
 }
 

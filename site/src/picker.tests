@@ -1,6 +1,7 @@
-import test_tabs { css, open_blank_tab, open_tab, role, wait }
+import test_tabs { BrowserTab, css, open_blank_tab, open_tab, role, wait }
 import ./listening { FakeSpeaker, beats_played }
 import ./reading { agree, mark, marks, solve }
+import ./samples { fourth_sheet }
 import ./speaker { Speaker }
 
 with test_tabs, Speaker = FakeSpeaker {}
@@ -72,4 +73,67 @@ test "today's shower goes by the player's own date" {
   tab.click("Attics")
   tab.click("Today's shower")
   expect tab.address() == "/?attic=shower-{date}"
+}
+
+fn open_unfinished(tab: BrowserTab) -> List<Text> {
+  tab.click("Attics")
+  listed = tab.texts(css(".unfinished button"))
+  expect tab.is_visible("Unfinished") == (listed.size > 0)
+  listed
+}
+
+test "Unfinished lists the fresh attics that have any work, until they're erased or solved" {
+  tab = open_tab("/?attic=shower-2")
+  expect open_unfinished(tab).is_empty()
+  for id in ["tempest-10", "5"] {
+    tab.visit("/?attic={id}")
+    mark(tab, "A1", "-")
+  }
+
+  tab.visit("/?attic=tempest-7")
+  tab.right_click("dry")
+  tab.visit("/?attic=drizzle-3")
+  tab.click("Written strips")
+  tab.click("Your note for beat 1 of row A: silent")
+  expect open_unfinished(tab) == ["Drizzle No. 3", "Tempest No. 7", "Tempest No. 10"]
+  tab.click("Tempest No. 7")
+  expect tab.texts(css("#tile-A1 .left")) == ["15 left"]
+  tab.click("Erase this tile")
+  expect open_unfinished(tab) == ["Drizzle No. 3", "Tempest No. 10"]
+  tab.click("Drizzle No. 3")
+  solve(tab, Weather.drizzle.puzzle(3).answer)
+  if each(true, false) { tab.press("ctrl+z") }
+  expect open_unfinished(tab) == ["Tempest No. 10"]
+  tab.reload()
+  expect open_unfinished(tab) == ["Tempest No. 10"]
+}
+
+test "Unfinished has each attic once, whether its work is old, new or not yet saved" {
+  old_work = `{"sheets":{"downpour-1":?,"shower-20270301":?,"shower-2":?,"drizzle-4":7},"solved":["shower-2"]}`
+  tab = open_tab("/?attic=downpour-1")
+  tab.store(:local, "progress", old_work.replace("?", fourth_sheet))
+  mark(tab, "B1", "-")
+  tab.visit("/?attic=drizzle-9")
+  tab.set_storage_full(true)
+  mark(tab, "B1", "-")
+  expect open_unfinished(tab) == ["Drizzle No. 9", "Shower No. 20270301", "Downpour No. 1"]
+}
+
+test "with 200 under Unfinished, every choice can be reached on a narrow phone" {
+  set_time_limit(120s)
+  tab = open_blank_tab()
+  for seed in 4294967096..=4294967295 { tab.store(:local, "sheet/downpour-{seed}", fourth_sheet) }
+  tab.resize(320, 568)
+  tab.visit("/")
+  for choice in ["12. Cloudburst", "Today's shower", "Close", "Downpour No. 4294967295"] {
+    expect open_unfinished(tab).size == 200
+    expect not tab.overflows_horizontally(css("html, dialog, dialog button"))
+    for box in tab.bounding_boxes(css("dialog button")) {
+      expect 0.0 <= box.x <= 320.0 - box.width and box.height >= 24.0
+    }
+
+    tab.click(choice)
+  }
+
+  expect tab.address() == "/?attic=downpour-4294967295"
 }

@@ -63,6 +63,33 @@ pub proof fn attics_are_kept_apart(
   claim read_work(later, fallback, other) == read_work(texts, fallback, other)
 }
 
+pub fn unfinished() -> List<Level> {
+  var ids = @earlier.sheets.keys() + @unsaved.keys()
+  for key, _ in @stored { ids.push(key.strip_prefix(sheet_prefix) else continue) }
+  unfinished_among(Map.of(ids.filter_map(id => Level.from_id(id)), level => (level, work(level))))
+}
+
+fn unfinished_among(works: Map<Level, Work>) -> List<Level> {
+  claim every level: Level {
+    result.has(level)
+      == (level is :fresh(_, _)
+        and works.get(level) is some(found)
+        and not found.is_lit
+        and found.sheet is some(sheet)
+        and sheet != Sheet())
+  }
+
+  claim every at in 1..result.size { result[at - 1].rank() <= result[at].rank() }
+
+  var levels = List<Level>()
+  for level, found in works {
+    sheet = found.sheet else continue
+    if level is :fresh(_, _) and sheet != Sheet() and not found.is_lit { levels.push(level) }
+  }
+
+  levels.sorted_by(level => level.rank())
+}
+
 fn read_storage() -> Map<Text, Text> {
   var texts = Map<Text, Text>()
   for key in Storage.keys(:local) { texts[key] = Storage.get(:local, key) else continue }
