@@ -28,7 +28,10 @@ fn salvage(text: Str) -> OldSave {
   while rest.cut_text(`":`) is (before, some(after)) {
     rest = after
     name = before.cut_last('"').1 else continue
-    if is_id(name) { save.sheets[name] = Sheet.from_saved(first_value(after)) }
+    if is_id(name) and save.sheets.get(name) is not some(some(_)) {
+      save.sheets[name] = Sheet.from_saved(first_value(after))
+    }
+
     if name == "solved" {
       list = first_value(after)
       for word in list.split('"') {

@@ -10,7 +10,14 @@ test "a whole record is read as it was saved" (work: List<(Level, Sheet)>, solve
 }
 
 test "a spoiled word loses just its own attic, even if it's a field's name or isn't JSON" {
-  (word, spoiled) = each(("three", "five"), ("mark", "mrak"), (":0", ":3"), (":0", ":zero"))
+  (word, spoiled) = each(
+    ("three", "five"),
+    ("mark", "mrak"),
+    ("mark", "1"),
+    ("mark", "5"),
+    (":0", ":3"),
+    (":0", ":zero"),
+  )
   save = OldSave.parse(old_progress.replace(fourth_sheet, fourth_sheet.replace(word, spoiled)))
   expect save.sheets["1"]?.notes(1).mark == tile_of("4@1")
   expect save.sheets["4"] is none
