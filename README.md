@@ -6,7 +6,7 @@ A listening puzzle. Rain is coming through a grid of ceiling tiles, and each row
 - **Yours** plays what your marks would sound like. A pan gets a green check when the two agree, though the marks may still be on the wrong tiles. A tile with no mark counts as dry.
 - Turn off **Written strips** to play by ear, and tap the empty beats to jot down what you hear.
 - **Rule out**, or a right click, crosses off a rhythm. **Hint** points out a mistake or explains a next step.
-- **How to play** lists the keys. A number key skips the rhythms that you've ruled out, and only the arrows, Undo and Redo repeat when held.
+- **How to play** lists the keys. With Rule out off, a number key skips the rhythms that you've ruled out, and only the arrows, Undo and Redo repeat when held.
 - Your work is kept in the browser. **Undo** lasts until you reload or leave the attic, or another tab changes that attic.
 
 It's written in Stet, whose pages are experimental. It has only been tried in Chromium.
@@ -27,12 +27,14 @@ These must always hold:
 
 And these are the other rules:
 
-- **An attic whose saved work can't be read** opens blank, with a notice. It can be played and saved as usual, and the unreadable text is kept aside. Work from when all attics shared one record carries over, but for any attic that's spoiled in it. If none of it can be read, the notice says so.
+- **An attic whose saved work can't be read** opens blank, with a notice. It can be played and saved as usual, and the unreadable text is kept aside. Work from when all attics shared one record carries over, but for any attic that's spoiled in it. If none of it can be read, the notice says so. If the damage can't be put down to particular attics, as when that record is cut short, a notice says that some work may be missing. Those two notices come each time that the page opens, until something is saved.
+- **Each attic has its own records** in the browser, `sheet/ID` and `lamp/ID`, so a spoiled sheet leaves even its own lamp lit. Unreadable text is copied under `unread/` before it's replaced. The shared record, `progress`, is never written, and stands in for any attic that has no sheet of its own. So after a rollback, the old page would show only the work that it had saved itself.
+- **If the browser refuses a save,** the page says so, and tries again at the next one.
 - **Of the tiles, Tab stops only on the selected one,** and the arrows reach the others. A tile that has the focus is always the selected one.
 - **While Rule out is on,** D crosses off dry, or restores it. A number crosses off every rhythm of its spacing, or restores them if they're all crossed off. Either is one step for Undo. A mark that gets crossed off comes off.
 - **Start over asks first,** unless nothing is written. Undo brings the work back, and a lit lamp stays lit. If another attic opens meanwhile, the question goes.
-- **Attics lists as Unfinished** each fresh or daily attic that has a mark, a crossing or a jot, and has never been solved. They go from Drizzle to Tempest, and then by rising number.
-- **An address that names no attic** opens the last one that was open, or else the first, with a notice. An address with no attic in it gets none.
+- **Attics lists as Unfinished** each fresh or daily attic that has a mark, a crossing or a jot, and has never been solved. They go from Drizzle to Tempest, and then by rising number. One whose work can't be read counts as blank.
+- **An address that names no attic** opens the last one that was open, or else the first, with a notice. An address with no attic in it gets none, and that includes an empty `?attic=`.
 - **A notice** about saved work or a link can be dismissed, and goes when another attic is opened.
 
 ## Limits
@@ -55,10 +57,14 @@ And these are the other rules:
 | No puzzle depends on finer differences in loudness. | No other attic of its size has the same clues as a puzzle's answer, and a guess wins exactly when it is that answer (`puzzle`, `solver`). The guess is the player's marks, with the other tiles dry (`sheet`). | That a plink and a splash differ in pitch, with about the same energy. |
 | The solved attic is the piece. | It has eight bars of the answer's notes (`track`). Every note is a real drip, and no drip is struck twice. If there's a leak, no bar is silent. A pan that has joined plays all of its drips to the end, and by the third bar all have joined (`piece`). | The order in which the pans join, the pitches, the tuning and the playing, and that ten pans at once don't clip. |
 | A hint says nothing false. | It points out a mistake exactly when there's a wrong mark or a ruled-out answer, and at such a tile. Any other hint is about an unmarked tile. Its options are just those that the silences leave, and its reasons are true of that tile and leave only the answer (`hint`). | Putting that into words, including the count of options and what a reason says of the line's other tiles. That there's always a hint until the attic is solved. |
-| Writing one note doesn't lose another. | Marking or ruling out a rhythm changes only that tile's mark and that rhythm's crossing. A number key changes only the mark, Erase only its tile, and a jot only its beat (`sheet`). | Which rhythm a number key picks, what a jot becomes, and that each control makes the right edit. That an edit or an Undo keeps what another tab has saved. |
+| Writing one note doesn't lose another. | Marking or ruling out a rhythm changes only that tile's mark and that rhythm's crossing. Marking by a number key changes only the mark, Erase only its tile, and a jot only its beat (`sheet`). | Which rhythm a number key picks, what a jot becomes, and that each control makes the right edit. That an edit or an Undo keeps what another tab has saved. |
+| Ruling out never gives a mark. | Crossing off a spacing crosses off just its rhythms, or restores them if all were crossed off. Like crossing off dry, it changes no other tile, gives no mark, and takes one off only if that's crossed off (`sheet`). | That D and the numbers make those edits while Rule out is on, to the selected tile. |
+| One attic's saved work can't change another's. | Writing an attic's work touches only its own two records and the texts that are kept aside. Whatever those hold, every other attic's sheet and lamp read the same (`saves`). | That an edit is saved under the open attic, and reads back. That damage in the old shared record keeps to its attic, and that unreadable text is kept. The notices. |
+| Attics lists what's unfinished. | Of the attics that were found, it lists just the fresh ones whose sheet can be read and isn't blank, and whose lamp is out, in order of rank (`saves`). | Finding them, and that rank goes from Drizzle to Tempest and then by number. |
+
 A solver that never guesses checks each attic every time it's made into a puzzle, and refuses it unless the clues settle every tile. The proof is that whatever it accepts has one answer. It's only tested that it accepts the tour's attics, and that the search for a fresh attic ends.
 
-The proofs are about calls that return, and take Stet's libraries on trust. Those about the player also rely on Stet's experimental model of a page. Saving, Undo, addresses, keys and everything that's drawn are tested, and not proved.
+The proofs are about calls that return, and take Stet's libraries on trust. Those about the player and what's written also rely on Stet's experimental model of a page. The rest of saving, Start over, Undo, addresses, keys, the focus and everything that's drawn are tested, and not proved.
 
 The page tests listen through a fake speaker. The scripts in test/ listen to the real one, by rendering the built page's Web Audio offline in Chromium. Its timers run a little late, and a test can stall the page or slow its synthesis. They don't measure real speed. By hand, a dense piece kept time with the processor slowed four times, though it took a second to start. At six times, about one beat in seven came late, since the page fell behind by more than the speaker's lead of 90 ms. Nobody has yet judged the sound by ear.
 
@@ -66,9 +72,9 @@ The page tests listen through a fake speaker. The scripts in test/ listen to the
 
 It's in site/src, with each file's tests and styles beside it.
 
-- **Rules:** `rhythm`, `grid`, `attic`, `solver`, `puzzle`, `hint` and `sheet`.
+- **Rules:** `rhythm`, `grid`, `attic`, `solver`, `puzzle`, `hint`, `sheet` and `old_save`.
 - **Puzzles:** `tour`, `weather` and `level`. Links and saved work name a fresh attic by its seed, so a seed has to go on giving the same attic.
 - **Sound:** `track`, `sound` and `piece` choose it, `synth` works out its samples, and `speaker` plays them.
-- **State:** `address`, `game`, `player`, `preferences` and `keys`. The rest are views, starting from `app`.
+- **State:** `address`, `game`, `saves`, `player`, `preferences` and `keys`. The rest are views, starting from `app`.
 
-The page uses Stet's look, icons, dialog, tooltips, shortcuts and undo. It leaves out extra/data_table, since the strips and the score are drawings with nothing to sort or filter. It leaves out toasts, since a hint has to stay beside the strips while it's read, and list_keys, which moves along only one axis.
+The page uses Stet's look, icons, dialog, tooltips, shortcuts and undo. It leaves out extra/data_table, since the strips and the score are drawings with nothing to sort or filter. It leaves out toasts, since a hint has to stay beside the strips while it's read, and a notice that stays until it's dismissed would cover the tiles or the notebook on a phone. It also leaves out list_keys, which moves along only one axis.
