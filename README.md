@@ -4,8 +4,8 @@ A listening puzzle. Rain is coming through a grid of ceiling tiles, and each row
 
 - **Attics** has a tour of twelve, endless fresh ones in four strengths of weather, and one for each day. The page's address names the attic, so it can be shared.
 - **Yours** plays what your marks would sound like. A pan gets a green check when the two agree, though the marks may still be on the wrong tiles. A tile with no mark counts as dry.
-- Turn off **Written strips** to play by ear, and tap the empty beats to jot down what you hear.
-- **Rule out**, or a right click, crosses off a rhythm. **Hint** points out a mistake or explains a next step.
+- Turn off **Written strips** to play by ear, and tap the blank beats to jot down what you hear.
+- **Rule out**, or a right click, crosses off a rhythm, and **Use silences** crosses off all that a tile's silences forbid. **Hint** points out a mistake or explains one step.
 - **How to play** lists the keys. With Rule out off, a number key skips the rhythms that you've ruled out, and only the arrows, Undo and Redo repeat when held.
 - Your work is kept in the browser. **Undo** lasts until you reload or leave the attic, or another tab changes that attic.
 
@@ -16,6 +16,31 @@ It's written in Stet, whose pages are experimental. It has only been tried in Ch
     stet test --scripts   # also listens to the built page in Chromium
     stet prove            # proves the claims
     stet release          # writes the site to site/dist
+
+## Working it out
+
+A tile's **options** are its mark, or else whatever isn't crossed off, dry included. It **must** drip on a beat if all its options do, **may** if only some do, and **can't** if none does, or if it has no options. "Could" means must or may.
+
+These must always hold:
+
+- Apart from pointing out a mistake, each hint follows from just the clues that it names, and the marks and crossings as they stand.
+- From any notes, taking hints alone solves the attic.
+- With the strips on, Use silences never crosses off the right answer. With them off, it gives nothing away.
+
+And these are the other rules:
+
+- **Use silences,** or S, crosses off each rhythm of the selected tile that drips on a silent beat of its row or column. With the strips off, it uses only the beats that are jotted as silent, right or wrong. It's one step for Undo, or none if nothing changes. It never marks or restores anything, and leaves a marked tile or a solved attic alone.
+- **A beat with no jot is blank,** which looks and reads differently from a silent one, on strips and pans. Tapping goes blank, silent, single, crowded, blank. A silent jot counts as work. Earlier pages saved no silent jots, so the beats that they showed as silent are now blank.
+- **An unmarked tile with crossings** shows "N left" inside a dial, which has a solid dot for must, a ring for may and a speck for can't. A screen reader gets its options.
+- **A hint points out a mistake first.** Otherwise it's about one unmarked tile, and is of the first kind here that applies anywhere. Kinds 2 and 3 always remove an option, and no hint looks at the jots.
+  1. The tile has one option left.
+  2. The true silences of its row and column forbid some options.
+  3. One beat of one of its lines decides whether it drips then. It does if the beat is single and no other tile there could drip, or crowded and only one other could. It doesn't if the beat is single and another tile must.
+- **Within a kind,** a hint takes the step that leaves the fewest options. Ties go to the first tile in reading order, then row before column, then the earliest beat.
+- **A hint selects its tile,** gives its reason, and says what's left, listing up to four options and counting more. Kind 3 names the line, and names and highlights the beat, on its strip and its pan, and the other tile if there's one.
+- **A hint's button** fills in the tile if one option is left, and otherwise crosses off the rest. Either is one step for Undo, and changes only that tile.
+- **A hint stays while it's worked through by hand,** and goes for good once it's carried out. One that leaves a single option is carried out by marking it.
+- **A hint also goes for good once it no longer follows:** its reason has stopped holding, it would now leave other options than it said, or its tile has been marked. But it outlasts the marks that a number key passes on the way to its one option.
 
 ## Your work and the keys
 
@@ -39,7 +64,6 @@ And these are the other rules:
 
 ## Limits
 
-- A hint may leave out steps. What it says is true, but "No other tile can make the drip" may rest on reasoning that it doesn't show. That's so for 5 of the tour's hints, and about one in five in a tempest.
 - The playhead doesn't allow for the delay of wireless headphones, which could be most of a brisk beat.
 - A browser that's killed may lose its last minute of work.
 - A very slow device may play late.
