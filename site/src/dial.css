@@ -1,3 +1,4 @@
+.blank { fill: none; stroke: currentColor; stroke-width: 0.9; opacity: 0.55 }
 .silent { fill: currentColor; opacity: 0.5 }
 .single { fill: var(--single, var(--water)) }
 .crowded { fill: var(--crowded, var(--rust)) }

@@ -13,18 +13,23 @@ pub fn position(beat: Beat, radius: F64) -> (F64, F64) {
 // Adding zero turns -0 into 0.
 fn to_tenths(x: F64) -> F64 { (x * 10.0).round() / 10.0 + 0.0 }
 
-// The three pulses differ in shape as well as in color.
-pub view PulseMark(pulse: Pulse, x: F64 = 0.0, y: F64 = 0.0) {
-  <g class="pulse {pulse.name}" transform="translate({x} {y})">
+pub fn pulse_name(pulse: Pulse?) -> Literal {
+  if pulse is some(known) { known.name } else { "blank" }
+}
+
+// The three pulses and a blank differ in shape as well as in color.
+pub view PulseMark(pulse: Pulse?, x: F64 = 0.0, y: F64 = 0.0) {
+  <g class="pulse {pulse_name(pulse)}" transform="translate({x} {y})">
     match pulse {
-      :silent => <circle r="1.2"/>
-      :single => <circle r="4.2"/>
-      :crowded => <path d="M0-7 1.8-3.1 6.1-3.5 3.6 0 6.1 3.5 1.8 3.1 0 7-1.8 3.1-6.1 3.5-3.6 0-6.1-3.5-1.8-3.1Z"/>
+      none => <rect x="-3.5" y="-3.5" width="7" height="7" rx="1"/>
+      some(:silent) => <circle r="1.2"/>
+      some(:single) => <circle r="4.2"/>
+      some(:crowded) => <path d="M0-7 1.8-3.1 6.1-3.5 3.6 0 6.1 3.5 1.8 3.1 0 7-1.8 3.1-6.1 3.5-3.6 0-6.1-3.5-1.8-3.1Z"/>
     }
   </g>
 }
 
-pub view PulseIcon(pulse: Pulse) {
+pub view PulseIcon(pulse: Pulse?) {
   <svg viewBox="-8 -8 16 16" aria-hidden="true"><PulseMark pulse={pulse}/></svg>
 }
 

@@ -11,7 +11,7 @@ import ./player
 import ./preferences
 import ./rhythm { Beat, Spacing, Tile }
 import ./saves
-import ./sheet { Sheet }
+import ./sheet { Sheet, WrittenStrip }
 
 live other_tabs = storage.watch("", on.outside_change: catch_up())
 
@@ -43,8 +43,8 @@ pub live selected_lines = [@grid.row_of(@selected), @grid.column_of(@selected)]
 pub fn clue(line: Line) -> Strip { @puzzle.answer.strip(line) }
 
 // Someone who plays by ear sees only what they've jotted down themselves.
-pub fn written(line: Line) -> Strip {
-  if preferences.shows_strips { clue(line) } else { @sheet.jotted(line) }
+pub fn written(line: Line) -> WrittenStrip {
+  if preferences.shows_strips { clue(line).map(pulse => some(pulse)) } else { @sheet.jotted(line) }
 }
 
 pub fn is_matched(line: Line) -> Bool { @guess.strip(line) == clue(line) }

@@ -1,9 +1,10 @@
 // The pan at the end of a row or a column, seen from above, with its strip written round the rim.
 import ./attic { Pulse }
-import ./dial { PulseMark }
+import ./dial { PulseMark, pulse_name }
 import ./game
 import ./grid { Line }
 import ./player
+import ./preferences
 import ./rhythm { Beat }
 
 const ring_radius = 29.0
@@ -17,7 +18,7 @@ pub view Pan(line: Line) {
     id="pan-{line.label()}"
     aria-label="Play {line.describe()}"
     aria-pressed={@is_playing}
-    aria-description={if game.is_matched(line) { "Your marks match this pan." }}
+    aria-description={description(line)}
     on.click={
       game.select(game.grid.nearest_in(line, game.selected))
       player.toggle(:clue(line))
@@ -51,9 +52,19 @@ pub view Pan(line: Line) {
   </button>
 }
 
-view Playhead(beat: Beat, pulse: Pulse) {
+fn description(line: Line) -> Text? {
+  var sentences = List<Text>()
+  if game.is_matched(line) { sentences.push("Your marks match this pan.") }
+  if not preferences.shows_strips {
+    sentences.push("Your notes: {game.written(line).map(pulse => pulse_name(pulse)).join(", ")}.")
+  }
+
+  if sentences.is_empty() { none } else { sentences.join(" ") }
+}
+
+view Playhead(beat: Beat, pulse: Pulse?) {
   (x, y) = dial.position(beat, ring_radius)
 
-  <circle class="ripple {pulse.name}" r="37"/>
+  <circle class="ripple {pulse_name(pulse)}" r="37"/>
   <circle class="playhead" cx={x} cy={y} r="8"/>
 }

@@ -94,7 +94,7 @@ test "Unfinished lists the fresh attics that have any work, until they're erased
   tab.right_click("dry")
   tab.visit("/?attic=drizzle-3")
   tab.click("Written strips")
-  tab.click("Your note for beat 1 of row A: silent")
+  tab.click("Your note for beat 1 of row A: blank")
   expect open_unfinished(tab) == ["Drizzle No. 3", "Tempest No. 7", "Tempest No. 10"]
   tab.click("Tempest No. 7")
   expect tab.texts(css("#tile-A1 .left")) == ["15 left"]

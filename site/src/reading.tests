@@ -28,19 +28,21 @@ pub fn matched_pans(tab: BrowserTab) -> Text { tab.texts(css(".pan:has(.matched)
 
 // The marks round a pan's rim, clockwise from the top.
 pub fn ring(tab: BrowserTab, label: Str) -> Text {
-  twelve_marks(tab, (beat, pulse) => "#pan-{label} .ring > .{pulse.name}:nth-child({beat})")
+  twelve_marks(tab, (beat, name) => "#pan-{label} .ring > .{name}:nth-child({beat})")
 }
 
 // A strip in the notebook, whose beats come after its button.
 pub fn strip(tab: BrowserTab, id: Str) -> Text {
-  twelve_marks(tab, (beat, pulse) => "#{id} > :nth-child({beat + 1}) .{pulse.name}")
+  twelve_marks(tab, (beat, name) => "#{id} > :nth-child({beat + 1}) .{name}")
 }
 
-fn twelve_marks(tab: BrowserTab, selector: fn(Int, Pulse) -> Text) -> Text {
+// A blank beat is "_".
+fn twelve_marks(tab: BrowserTab, selector: fn(Int, Str) -> Text) -> Text {
   var marks = ""
   for beat in 1..=12 {
+    if tab.count(css(selector(beat, "blank"))) > 0 { marks.add("_") }
     for pulse in Pulse.all {
-      if tab.count(css(selector(beat, pulse))) > 0 { marks.add(symbol(pulse)) }
+      if tab.count(css(selector(beat, pulse.name))) > 0 { marks.add(symbol(pulse)) }
     }
   }
 

@@ -1,6 +1,6 @@
 // What the player has written down about one attic.
 import json { Json }
-import ./attic { Attic, Pulse, Strip }
+import ./attic { Attic, Pulse }
 import ./grid { Grid, Line, Spot }
 import ./rhythm { Beat, Leak, Spacing, Tile, leaks_every, loop_beats }
 
@@ -14,6 +14,9 @@ pub TileNotes is Json
 pub data Jot { line: Line, beat: Beat, pulse: Pulse }
 
 pub Jot is Json
+
+// A strip as the player sees it, in which a blank beat is none.
+pub type WrittenStrip = List<Pulse?> where it.size == loop_beats
 
 pub type Sheet { tiles: Map<Spot, TileNotes> = Map(), jots: List<Jot> = [] }
 
@@ -127,27 +130,27 @@ fn Sheet.write(edit self, spot: Spot, notes: TileNotes) {
   if notes == TileNotes {} { _ = @tiles.swap_remove(spot) } else { @tiles[spot] = notes }
 }
 
-pub fn Sheet.jotted(self, line: Line) -> Strip {
-  var strip = List.filled(loop_beats, Pulse.silent)
-  for jot in @jots {
-    if jot.line == line { strip[jot.beat] = jot.pulse }
-  }
-
-  strip
+pub fn Sheet.jot_at(self, line: Line, beat: Beat) -> Pulse? {
+  @jots.last_where(jot => jot.line == line and jot.beat == beat)?.pulse
 }
 
-// Turns a beat from silent to single, to crowded, and back to silent.
+pub fn Sheet.jotted(self, line: Line) -> WrittenStrip {
+  List.filled_by(loop_beats, beat => @jot_at(line, beat))
+}
+
+// Turns a beat from blank to silent, to single, to crowded, and back to blank.
 pub fn Sheet.cycle_jot(edit self, line: Line, beat: Beat) {
   claim identical(@tiles, old @tiles)
   claim every jot: Jot {
     if jot.line != line or jot.beat != beat { @jots.has(jot) == (old @jots).has(jot) }
   }
 
-  previous = @jotted(line)[beat]
+  previous = @jot_at(line, beat)
   @jots.retain(jot => jot.line != line or jot.beat != beat)
   match previous {
-    :silent => @jots.push(Jot { line, beat, pulse: :single })
-    :single => @jots.push(Jot { line, beat, pulse: :crowded })
-    :crowded => {}
+    none => @jots.push(Jot { line, beat, pulse: :silent })
+    some(:silent) => @jots.push(Jot { line, beat, pulse: :single })
+    some(:single) => @jots.push(Jot { line, beat, pulse: :crowded })
+    some(:crowded) => {}
   }
 }

@@ -2,7 +2,7 @@
 import icons { Icon }
 import ./attic { Pulse }
 import ./chooser
-import ./dial { PulseIcon }
+import ./dial { PulseIcon, pulse_name }
 import ./game
 import ./grid { Line }
 import ./player
@@ -28,7 +28,10 @@ pub view Strips() {
 
 view Legend() {
   <p class="legend">
-    if not preferences.shows_strips { <em>"Tap a beat to jot what you hear."</em> }
+    if not preferences.shows_strips {
+      <em>"Tap a beat to jot what you hear."</em>
+      <span><PulseIcon pulse={none}/>"blank"</span>
+    }
     for pulse in Pulse.all { <span><PulseIcon pulse={pulse}/>{pulse.name}</span> }
   </p>
 }
@@ -79,26 +82,26 @@ view PlayButton(track: Track, label: Str, children: view()) {
   </button>
 }
 
-view JotCell(line: Line, beat: Beat, pulse: Pulse) {
+view JotCell(line: Line, beat: Beat, pulse: Pulse?) {
   <button
     class="cell plain"
     class.now={player.beat_of(:clue(line)) == beat}
     class.tried={chooser.tried.drips_on(beat)}
-    aria-label="Your note for beat {beat + 1} of {line.describe()}: {pulse.name}"
+    aria-label="Your note for beat {beat + 1} of {line.describe()}: {pulse_name(pulse)}"
     on.click={game.cycle_jot(line, beat)}
   >
     <PulseIcon pulse={pulse}/>
   </button>
 }
 
-view Cell(track: Track, beat: Beat, pulse: Pulse, is_extra: Bool = false) {
+view Cell(track: Track, beat: Beat, pulse: Pulse?, is_extra: Bool = false) {
   <span
     class="cell"
     class.now={player.beat_of(track) == beat}
     class.tried={chooser.tried.drips_on(beat)}
     class.extra={is_extra}
     role="img"
-    aria-label="Beat {beat + 1}: {pulse.name}{if is_extra { ", too many" } else { "" }}"
+    aria-label="Beat {beat + 1}: {pulse_name(pulse)}{if is_extra { ", too many" } else { "" }}"
   >
     <PulseIcon pulse={pulse}/>
   </span>

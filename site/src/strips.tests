@@ -1,6 +1,6 @@
 import test_tabs { css, open_tab, wait }
 import ./listening { FakeSpeaker, beats_played, drip_in, listen }
-import ./reading { mark, ring, strip }
+import ./reading { mark, notices, ring, strip }
 import ./speaker { Speaker }
 
 with test_tabs, Speaker = FakeSpeaker {}
@@ -51,7 +51,7 @@ test "with the strips off, a clue is heard but no beat of it is shown" {
   mark(tab, "A1", "2@2")
   expect listen(tab, "Play row A") == "X..oo.o.oo.."
   wait(200ms)
-  expect strip(tab, "clue-A") == "............" and ring(tab, "A") == "............"
+  expect strip(tab, "clue-A") == "____________" and ring(tab, "A") == "____________"
   expect tab.count(css(".extra, .ripple.crowded")) == 0
   tab.click("Written strips")
   expect tab.count(css("#guess-A .extra")) == 4 and tab.count(css(".ripple.crowded")) == 1
@@ -60,14 +60,46 @@ test "with the strips off, a clue is heard but no beat of it is shown" {
 test "what's jotted by ear is kept, and changes neither the sound nor the real strip" {
   tab = open_tab("/?attic=4")
   tab.click("Written strips")
-  for (beat, clicks) in [(2, 1), (3, 2), (4, 3)] {
+  for (beat, clicks) in [(2, 1), (3, 2), (4, 3), (5, 4)] {
     for _ in 0..clicks { tab.click(css("#clue-A > :nth-child({beat + 1})")) }
   }
 
   tab.reload()
-  expect strip(tab, "clue-A") == ".oX........." and ring(tab, "A") == ".oX........."
-  expect strip(tab, "clue-1") == "............"
+  expect strip(tab, "clue-A") == "_.oX________" and ring(tab, "A") == "_.oX________"
+  expect strip(tab, "clue-1") == "____________"
   expect listen(tab, "Play row A") == "X..oo.o.oo.."
   tab.click("Written strips")
   expect strip(tab, "clue-A") == "X..oo.o.oo.."
+}
+
+test "a blank beat reads differently from a silent one, on a strip and on a pan" {
+  tab = open_tab("/?attic=4")
+  expect tab.attribute(css("#pan-A"), "aria-description") is none
+  tab.click("Written strips")
+  tab.click("Your note for beat 2 of row A: blank")
+  expect tab.is_visible("Your note for beat 2 of row A: silent")
+  expect tab.attribute(css("#pan-A"), "aria-description")
+    == "Your notes: blank, silent{", blank".repeat(10)}."
+  expect tab.texts(css(".legend span")) == ["blank", "silent", "single", "crowded"]
+}
+
+test "jots that were saved before there were blanks carry over" {
+  tab = open_tab("/?attic=4")
+  tab.store(:local, "sheet/4", `{"tiles":[],"jots":[{"line":{"row":0},"beat":3,"pulse":"single"}]}`)
+  tab.reload()
+  tab.click("Written strips")
+  expect strip(tab, "clue-A") == "___o________" and notices(tab).is_empty()
+}
+
+test "a silent jot counts as work" {
+  tab = open_tab("/?attic=drizzle-3")
+  tab.click("Written strips")
+  tab.click("Your note for beat 1 of row A: blank")
+  tab.reload()
+  expect strip(tab, "clue-A") == ".___________"
+  tab.click("Attics")
+  expect tab.texts(css(".unfinished button")) == ["Drizzle No. 3"]
+  tab.click("Close")
+  tab.click("Start over")
+  expect tab.is_visible("Clear your work on Drizzle?")
 }
