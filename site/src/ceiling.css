@@ -44,6 +44,19 @@
 
 .unknown { color: #8a785a; font: italic 34cqw var(--font-heading) }
 .word { color: #54493a; font: italic 24cqw var(--font-heading) }
+.dial { width: 100%; color: #124d68 }
+
+.left {
+  position: absolute;
+  inset: 0;
+  display: grid;
+  place-content: center;
+  color: var(--ink);
+  font: italic 18cqw / 0.95 var(--font-heading);
+  text-align: center;
+}
+
+.left b { font-size: 27cqw; font-style: normal; font-variant-numeric: lining-nums }
 
 /* Once the attic is solved, each leak has a brass pan of its own, and the dry tiles fade back. */
 .solved .tile { background-color: #24170e; box-shadow: none; transition: background-color 900ms }

@@ -1,11 +1,11 @@
 // The tiles, with a pan to the right of each row and below each column.
 import ./cat { Cat }
-import ./dial { LeakShape }
+import ./dial { LeakShape, OptionsDial }
 import ./game
 import ./grid { Spot }
 import ./pan { Pan }
 import ./player
-import ./rhythm { Tile, all_tiles }
+import ./rhythm { Tile, describe_options }
 
 pub view Ceiling() {
   <div
@@ -27,13 +27,20 @@ view CeilingTile(spot: Spot) {
   live name = game.grid.name_of(spot)
   live notes = game.sheet.notes(spot)
   live mark = if game.is_solved { some(@notes.mark else Tile.dry) } else { @notes.mark }
+  live options = game.sheet.options(spot)
+  live reading = match @mark {
+    some(tile) => tile.describe()
+    none if @notes.ruled_out.is_empty() => "unknown"
+    none if @options.is_empty() => "unknown, 0 left"
+    none => "unknown, {@options.size} left: {describe_options(@options)}"
+  }
 
   <button
     class="tile plain"
     class.wet={@mark is some(:leak(_))}
     class.sounding={player.line is some(line) and game.grid.spots_in(line).has(spot)}
     id="tile-{@name}"
-    aria-label="{@name}: {@mark?.describe() else "unknown"}"
+    aria-label="{@name}: {@reading}"
     aria-current={spot == game.selected}
     tabindex={if spot == game.selected { 0 } else { -1 }}
     on.click={game.select(spot)}
@@ -51,7 +58,10 @@ view CeilingTile(spot: Spot) {
       />
       some(:dry) => <span class="word">"dry"</span>
       none if @notes.ruled_out.is_empty() => <span class="unknown">"?"</span>
-      none => <span class="word left">"{all_tiles.size - @notes.ruled_out.size} left"</span>
+      none => <span class="dial">
+        <OptionsDial options={@options}/>
+        <span class="left"><b>{@options.size}</b>" left"</span>
+      </span>
     }
   </button>
 }

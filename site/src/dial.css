@@ -7,6 +7,9 @@ svg { display: block; width: 100%; height: auto; fill: currentColor }
 .hours { fill: none; stroke: currentColor; stroke-width: 3.4; stroke-dasharray: 0 1; stroke-linecap: round; opacity: 0.4 }
 polygon { fill-opacity: 0.1; stroke: currentColor; stroke-width: 2; stroke-opacity: 0.55; stroke-linejoin: round }
 
+.may { fill: none; stroke: currentColor; stroke-width: 2.2 }
+.cannot { opacity: 0.4 }
+
 /* A line would cross the caption, so it has a gap in the middle. */
 .line { stroke-dasharray: 16 42 16 0 }
 

@@ -1,7 +1,8 @@
 // Twelve beats fit a clock face, with beat 1 at the top. Pans and leaks are both drawn on one.
 import math { tau }
 import ./attic { Pulse }
-import ./rhythm { Beat, Tile, loop_beats }
+import ./chance { Chance }
+import ./rhythm { Beat, Tile, all_beats, loop_beats }
 
 const shape_radius = 37.0
 
@@ -46,5 +47,19 @@ pub view LeakShape(tile: Tile, caption: Str, detail: Str = "") {
     for i, (x, y) in @corners key i { <circle class="drip" cx={x} cy={y} r="5.5"/> }
     <text class="caption">{caption}</text>
     if not detail.is_empty() { <text class="detail" y="9">{detail}</text> }
+  </svg>
+}
+
+// A beat has a solid dot if the tile must drip then, a ring if it may, and a speck if it can't.
+pub view OptionsDial(options: [Tile]) {
+  <svg class="chances" viewBox="-50 -50 100 100" aria-hidden="true">
+    for beat in all_beats {
+      (x, y) = position(beat, shape_radius)
+      match Chance.among(options, beat) {
+        :must_drip => <circle class="must" cx={x} cy={y} r="7"/>
+        :may_drip => <circle class="may" cx={x} cy={y} r="4.8"/>
+        :cannot_drip => <circle class="cannot" cx={x} cy={y} r="1.7"/>
+      }
+    }
   </svg>
 }

@@ -16,10 +16,27 @@ pub fn solve(tab: BrowserTab, answer: Attic) {
 
 pub fn agree(tab: BrowserTab) { tab.click(css("dialog button", text: "Start over")) }
 
-// What each tile is marked as. Its label begins with its name, as in "A1: dry".
+// What each tile is marked as. Its label has its name first, and any options after a comma.
 pub fn marks(tab: BrowserTab) -> List<Text> {
   tab.texts(css(".tile .name"))
     .map(name => tab.name_of(css("#tile-{name}")).replace("{name}: ", ""))
+    .map(label => Text(label.cut(',').0))
+}
+
+pub fn cross_off(tab: BrowserTab, codes: Str) {
+  for code in codes.words() { tab.right_click(role(:button, tile_of(code).describe())) }
+}
+
+// A tile's count and its dial, clockwise from the top: "!" for must, "?" for may and "." for can't.
+pub fn dial(tab: BrowserTab, name: Str) -> Text {
+  var reading = tab.texts(css("#tile-{name} .left")).join("") + " "
+  for beat in 1..=12 {
+    for (chance, sign) in [("must", "!"), ("may", "?"), ("cannot", ".")] {
+      if tab.count(css("#tile-{name} .{chance}:nth-child({beat})")) > 0 { reading.add(sign) }
+    }
+  }
+
+  reading
 }
 
 pub fn notices(tab: BrowserTab) -> List<Text> { tab.texts(css("[role=alert] p")) }

@@ -68,6 +68,8 @@ pub fn Tile.describe(self) -> Text {
   }
 }
 
+pub fn describe_options(tiles: [Tile]) -> Text { tiles.map(tile => tile.describe()).join(", or ") }
+
 // The short form in which attics are written down: "4@2" drips every four beats from the second.
 pub fn Tile.code(self) -> Text {
   match self {

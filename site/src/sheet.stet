@@ -2,7 +2,7 @@
 import json { Json }
 import ./attic { Attic, Pulse }
 import ./grid { Grid, Line, Spot }
-import ./rhythm { Beat, Leak, Spacing, Tile, leaks_every, loop_beats }
+import ./rhythm { Beat, Leak, Spacing, Tile, all_tiles, leaks_every, loop_beats }
 
 // `mark` is what the player takes a tile to be, if they've decided.
 pub type TileNotes { pub readonly mark: Tile? = none, pub readonly ruled_out: List<Tile> = [] }
@@ -30,6 +30,21 @@ pub fn Sheet.from_saved(text: Str) -> Sheet? {
 }
 
 pub fn Sheet.notes(self, spot: Spot) -> TileNotes { @tiles.get(spot) else TileNotes {} }
+
+// What the notes still allow a tile to be: its mark, or else whatever isn't ruled out.
+pub fn Sheet.options(self, spot: Spot) -> List<Tile> {
+  claim every tile: Tile {
+    result.count(other => other == tile) == (if @is_option(spot, tile) { 1 } else { 0 })
+  }
+
+  notes = @notes(spot)
+  if notes.mark is some(mark) { return [mark] }
+  all_tiles.filter(tile => not notes.ruled_out.has(tile))
+}
+
+pub spec fn Sheet.is_option(self, spot: Spot, tile: Tile) -> Bool {
+  if @notes(spot).mark is some(mark) { tile == mark } else { not @rules_out(spot, tile) }
+}
 
 // The attic that the marks describe. A tile with no mark counts as dry.
 pub fn Sheet.guess(self, grid: Grid) -> Attic {
