@@ -18,6 +18,7 @@
 .prompt label { flex: none }
 .spacing { grid-column: 1; padding-right: 0.3rem; color: var(--faint-ink); font-size: 0.8rem }
 .spacing b { color: var(--ink); font-size: 1.1rem }
+.silences { grid-column: span 3; justify-self: end }
 
 .choice {
   position: relative;

@@ -41,6 +41,9 @@ pub view Chooser() {
       <span class="spacing">"every " <b>{spacing.beats}</b></span>
       for i, tile in leaks_every(spacing) key i { <Choice tile={tile}/> }
       if spacing == :two { <Choice tile={:dry}/> }
+      if spacing == :three {
+        <button class="silences small" on.click={game.use_silences()}>"Use silences"</button>
+      }
     }
   </div>
 }

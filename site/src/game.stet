@@ -12,6 +12,7 @@ import ./preferences
 import ./rhythm { Beat, Spacing, Tile }
 import ./saves
 import ./sheet { Sheet, WrittenStrip }
+import ./silences
 
 live other_tabs = storage.watch("", on.outside_change: catch_up())
 
@@ -79,6 +80,11 @@ pub fn mark_next_leak(spacing: Spacing) { change((it, spot) => it.mark_next_leak
 pub fn toggle_ruled_out(tile: Tile) { change((it, spot) => it.toggle_ruled_out(spot, tile)) }
 
 pub fn toggle_spacing(spacing: Spacing) { change((it, spot) => it.toggle_spacing(spot, spacing)) }
+
+pub fn use_silences() {
+  (answer, shows_strips) = (@puzzle.answer, preferences.shows_strips)
+  change((it, spot) => silences.cross_off(edit it, answer, spot, shows_strips))
+}
 
 pub fn erase() { change((it, spot) => it.erase(spot)) }
 

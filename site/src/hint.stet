@@ -1,8 +1,9 @@
 // Finds the next thing that a stuck player could work out, and the reasons for it.
 import ./attic { Attic }
-import ./grid { Spot, each_tile_drips_into_two_pans }
-import ./rhythm { Beat, Tile, all_tiles }
+import ./grid { Spot }
+import ./rhythm { Tile, all_tiles }
 import ./sheet { Sheet }
+import ./silences { breaks_a_silence, keeps_silences, the_answer_keeps_its_silences }
 import ./solver { Deduction, Options, clues_of }
 
 // The silences leave `candidates` for a tile, and then `reasons` rule out all but one.
@@ -15,25 +16,6 @@ pub fn Hint.spot(self) -> Spot {
     :mistake(spot) => spot
     :lead(lead) => lead.spot
   }
-}
-
-spec fn breaks_a_silence(answer: Attic, spot: Spot, tile: Tile) -> Bool {
-  any beat: Beat {
-    tile.drips_on(beat)
-      and (answer.pulse(answer.grid.row_of(spot), beat) == :silent
-        or answer.pulse(answer.grid.column_of(spot), beat) == :silent)
-  }
-}
-
-proof fn the_answer_keeps_its_silences(answer: Attic, spot: Spot) {
-  require spot < answer.tiles.size
-  claim not breaks_a_silence(answer, spot, answer.tiles[spot])
-
-  // The tile is in its own row and column, so each of its drips is heard in both.
-  each_tile_drips_into_two_pans(answer.grid, spot, answer.grid.row_of(spot))
-  each_tile_drips_into_two_pans(answer.grid, spot, answer.grid.column_of(spot))
-  prove answer.grid.spots_in(answer.grid.row_of(spot)).has(spot)
-  prove answer.grid.spots_in(answer.grid.column_of(spot)).has(spot)
 }
 
 // It lists each option that the silences leave, once. Its reasons are true of its own tile, and the
@@ -147,13 +129,6 @@ fn lead_for(answer: Attic, spot: Spot, known: [Deduction]) -> Lead {
   prove candidates.has(answer.tiles[spot])
   prove left.has(answer.tiles[spot])
   Lead { spot, candidates, reasons }
-}
-
-fn keeps_silences(answer: Attic, spot: Spot, tile: Tile) -> Bool {
-  claim result == not breaks_a_silence(answer, spot, tile)
-
-  lines = [answer.grid.row_of(spot), answer.grid.column_of(spot)]
-  tile.drip_beats().all(beat => lines.all(line => answer.pulse(line, beat) != :silent))
 }
 
 pub fn Lead.explain(self, answer: Attic) -> List<Text> {

@@ -13,6 +13,7 @@ pub type Action =
   | stop
   | spacing(Spacing)
   | dry
+  | use_silences
   | erase
   | hint
   | undo
@@ -38,6 +39,7 @@ const until_solved: List<Command<Action>> = [
   Command { id: :spacing(:four), label: "Every 4 beats", keys: "4" },
   Command { id: :spacing(:six), label: "Every 6 beats", keys: "6" },
   Command { id: :dry, label: "Dry", keys: "d" },
+  Command { id: :use_silences, label: "Use silences", keys: "s" },
   Command { id: :erase, label: "Erase the tile", keys: "backspace" },
   Command { id: :hint, label: "Hint", keys: "h" },
 ]
@@ -56,6 +58,7 @@ pub fn press(event: KeyEvent) {
     :stop => player.stop()
     :spacing(spacing) => chooser.choose_spacing(spacing)
     :dry => chooser.choose(:dry)
+    :use_silences => game.use_silences()
     :erase => game.erase()
     :hint => hint_card.ask()
     :undo => game.step_back()

@@ -56,9 +56,9 @@ pub fn Sheet.guess(self, grid: Grid) -> Attic {
   Attic { grid, tiles: List.filled_by(grid.tile_count(), spot => @notes(spot).mark else Tile.dry) }
 }
 
-spec fn Sheet.rules_out(self, spot: Spot, tile: Tile) -> Bool { @notes(spot).ruled_out.has(tile) }
+pub spec fn Sheet.rules_out(self, spot: Spot, tile: Tile) -> Bool { @notes(spot).ruled_out.has(tile) }
 
-spec fn Sheet.differs_only_at(self, spot: Spot, earlier: Sheet) -> Bool {
+pub spec fn Sheet.differs_only_at(self, spot: Spot, earlier: Sheet) -> Bool {
   @jots == earlier.jots
     and every other: Spot { other == spot or @notes(other) == earlier.notes(other) }
 }
@@ -132,6 +132,22 @@ pub fn Sheet.toggle_spacing(edit self, spot: Spot, spacing: Spacing) {
   if not leaks.all(tile => notes.ruled_out.has(tile)) { ruled_out.extend(leaks) }
   mark = if notes.mark is some(tile) and leaks.has(tile) { none } else { notes.mark }
   @write(spot, TileNotes { mark, ruled_out })
+}
+
+// Rules out all of an unmarked tile's options but these. If there are no others, nothing changes.
+pub fn Sheet.keep_only(edit self, spot: Spot, kept: [Tile]) {
+  claim @notes(spot).mark == (old self).notes(spot).mark
+  claim every tile: Tile {
+    @rules_out(spot, tile)
+      == ((old self).rules_out(spot, tile) or (@notes(spot).mark is none and not kept.has(tile)))
+  }
+
+  claim @differs_only_at(spot, old self)
+
+  notes = @notes(spot)
+  others = all_tiles.filter(tile => not kept.has(tile) and not notes.ruled_out.has(tile))
+  if notes.mark is not none or others.is_empty() { return }
+  @write(spot, TileNotes { ruled_out: notes.ruled_out + others })
 }
 
 pub fn Sheet.erase(edit self, spot: Spot) {
