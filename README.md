@@ -39,8 +39,8 @@ And these are the other rules:
 - **Within a kind,** a hint takes the step that leaves the fewest options. Ties go to the first tile in reading order, then row before column, then the earliest beat.
 - **A hint selects its tile,** gives its reason, and says what's left, listing up to four options and counting more. Kind 3 names the line, and names and highlights the beat, on its strip and its pan, and the other tile if there's one.
 - **A hint's button** fills in the tile if one option is left, and otherwise crosses off the rest. Either is one step for Undo, and changes only that tile.
-- **A hint stays while it's worked through by hand,** and goes for good once it's carried out. One that leaves a single option is carried out by marking it.
-- **A hint also goes for good once it no longer follows:** its reason has stopped holding, it would now leave other options than it said, or its tile has been marked. But it outlasts the marks that a number key passes on the way to its one option.
+- **A hint stays while it's worked through by hand,** keeps what's left up to date, and goes for good once it's carried out. One that leaves a single option is carried out by marking it.
+- **A hint also goes for good once it no longer follows:** its reason has stopped holding, it would now leave an option that it didn't at first, or its tile has been marked or has had its answer crossed off.
 
 ## Your work and the keys
 

@@ -19,6 +19,7 @@
   --copper: #d88b4f;
   --rust: #a8481a;
   --moss: #2f7d4f;
+  --hinted: #ff7ac8;
   --deep-water: #143a50;
   background: var(--night);
 }

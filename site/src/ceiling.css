@@ -32,6 +32,7 @@
 .tile:hover { background-color: var(--plaster) }
 .tile.sounding { background-color: #f8dca4 }
 .tile[aria-current="true"] { background-color: #fff8e8; box-shadow: 0 0 0 3px #5fc4f0, 0 0 16px #5fc4f099 }
+.hinted::after { content: ""; position: absolute; inset: -4px; border: 4px dashed var(--hinted); border-radius: 8px }
 
 /* A leak leaves a damp patch with a tide mark. */
 .tile.wet {

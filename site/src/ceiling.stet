@@ -3,6 +3,7 @@ import ./cat { Cat }
 import ./dial { LeakShape, OptionsDial }
 import ./game
 import ./grid { Spot }
+import ./hint_card
 import ./pan { Pan }
 import ./player
 import ./rhythm { Tile, describe_options }
@@ -39,6 +40,7 @@ view CeilingTile(spot: Spot) {
     class="tile plain"
     class.wet={@mark is some(:leak(_))}
     class.sounding={player.line is some(line) and game.grid.spots_in(line).has(spot)}
+    class.hinted={hint_card.names_other_tile(spot)}
     id="tile-{@name}"
     aria-label="{@name}: {@reading}"
     aria-current={spot == game.selected}

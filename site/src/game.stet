@@ -6,6 +6,7 @@ import widgets/dialog
 import ./address
 import ./attic { Strip }
 import ./grid { Line, Spot }
+import ./hint { Hint }
 import ./level { Level }
 import ./player
 import ./preferences
@@ -84,6 +85,12 @@ pub fn toggle_spacing(spacing: Spacing) { change((it, spot) => it.toggle_spacing
 pub fn use_silences() {
   (answer, shows_strips) = (@puzzle.answer, preferences.shows_strips)
   change((it, spot) => silences.cross_off(edit it, answer, spot, shows_strips))
+}
+
+pub fn carry_out(given: Hint) {
+  answer = @puzzle.answer
+  select(given.spot())
+  change((it, _) => given.carry_out(answer, edit it))
 }
 
 pub fn erase() { change((it, spot) => it.erase(spot)) }

@@ -1,15 +1,26 @@
 // Shows a hint, until the player has acted on it or put it away.
 import ./game
-import ./grid { Spot }
+import ./grid { Line, Spot }
 import ./hint { Hint }
 import ./level { Level }
+import ./rhythm { Beat }
 
 var asked: (Level, Hint)? = none
 
-live shown: Hint? = if @asked is some((level, given)) and level == game.level and is_open(given) {
-  given
+live shown: Hint? = if @asked is some((level, given)) and level == game.level {
+  given.as_it_stands(game.puzzle.answer, game.sheet)
 } else {
   none
+}
+
+live reason = if @shown is some(:step(step)) { some(step.reason) } else { none }
+
+pub fn names_beat(line: Line, beat: Beat) -> Bool {
+  @reason is some(:beat(its_line, its_beat, _)) and (its_line, its_beat) == (line, beat)
+}
+
+pub fn names_other_tile(spot: Spot) -> Bool {
+  @reason is some(:beat(_, _, :joins(other) | :yields_to(other))) and other == spot
 }
 
 pub fn ask() {
@@ -26,29 +37,20 @@ task forget_once_used {
   @asked = none
 }
 
-fn is_open(given: Hint) -> Bool {
-  match given {
-    :mistake(spot) => hint.is_mistaken(game.puzzle.answer, game.sheet, spot)
-    :lead(lead) =>
-      not game.is_solved and game.sheet.notes(lead.spot).mark != game.puzzle.answer.tiles[lead.spot]
-  }
-}
-
-fn fill_in(spot: Spot) {
-  game.select(spot)
-  game.toggle_mark(game.puzzle.answer.tiles[spot])
-}
-
 pub view HintCard() {
   <div id="hint" role="status">
     if @shown is some(given) {
       <div class="hint">
         match given {
           :mistake(spot) => <Mistake spot={spot}/>
-          :lead(lead) => <p>{lead.explain(game.puzzle.answer).join(" ")}</p>
+          :step(step) => <p>{step.explain(game.grid)}</p>
         }
-        <button class="small" on.click={fill_in(given.spot())}>
-          "Fill in {game.grid.name_of(given.spot())} for me"
+        <button class="small" on.click={game.carry_out(given)}>
+          if given is :step(step) and step.left.size > 1 {
+            "Cross them off for me"
+          } else {
+            "Fill in {game.grid.name_of(given.spot())} for me"
+          }
         </button>
         <button class="small ghost" on.click={@asked = none}>"Hide the hint"</button>
       </div>

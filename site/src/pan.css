@@ -28,6 +28,7 @@ text {
 
 .sign { fill: var(--drop) }
 .playhead { fill: #fff2; stroke: white; stroke-width: 1.4 }
+.hinted { fill: none; stroke: var(--hinted); stroke-width: 3 }
 .pan:hover { scale: 1.04 }
 [aria-pressed="true"] svg { filter: drop-shadow(0 0 9px #ffc670cc) }
 [aria-pressed="true"] .rim { fill: var(--lamp) }

@@ -3,9 +3,10 @@ import ./attic { Pulse }
 import ./dial { PulseMark, pulse_name }
 import ./game
 import ./grid { Line }
+import ./hint_card
 import ./player
 import ./preferences
-import ./rhythm { Beat }
+import ./rhythm { Beat, all_beats }
 
 const ring_radius = 29.0
 
@@ -34,6 +35,10 @@ pub view Pan(line: Line) {
       <circle class="water" r="38.5"/>
       if player.beat_of(:clue(line)) is some(beat) {
         <Playhead key={beat} beat={beat} pulse={@strip[beat]}/>
+      }
+      if all_beats.first_where(beat => hint_card.names_beat(line, beat)) is some(named) {
+        (x, y) = dial.position(named, ring_radius)
+        <circle class="hinted" cx={x} cy={y} r="9.5"/>
       }
       <g class="ring">
         for beat, pulse in @strip key beat {

@@ -118,9 +118,6 @@ pub fn Options.apply(edit self, deduction: Deduction) {
   @tiles[deduction.spot].retain(tile => deduction.permits(tile))
 }
 
-// Takes a player's word for what a tile is.
-pub fn Options.settle(edit self, spot: Spot, tile: Tile) { @tiles[spot] = [tile] }
-
 // Deduces until nothing more follows, and returns how many rounds that took.
 pub fn Options.narrow(edit self, clues: [Clue]) -> Int {
   // No attic that fits the clues is ever ruled out.

@@ -42,6 +42,8 @@
 .guess .cell { border-bottom: 1px solid var(--rule) }
 .cell.extra { --single: white; --crowded: white; background: #c2372a }
 .cell.now { box-shadow: inset 0 0 0 2px #f0a534 }
+.hinted { position: relative }
+.hinted::after { content: ""; position: absolute; inset: -3px -2px; border: 3px solid var(--hinted); border-radius: 7px }
 
 /* These beats are the player's to fill in, so they look like empty boxes. */
 .clue button.cell { min-width: 0; border-right: 1px solid var(--paper); cursor: pointer }

@@ -5,6 +5,7 @@ import ./chooser
 import ./dial { PulseIcon, pulse_name }
 import ./game
 import ./grid { Line }
+import ./hint_card
 import ./player
 import ./preferences
 import ./rhythm { Beat, all_beats }
@@ -87,6 +88,7 @@ view JotCell(line: Line, beat: Beat, pulse: Pulse?) {
     class="cell plain"
     class.now={player.beat_of(:clue(line)) == beat}
     class.tried={chooser.tried.drips_on(beat)}
+    class.hinted={hint_card.names_beat(line, beat)}
     aria-label="Your note for beat {beat + 1} of {line.describe()}: {pulse_name(pulse)}"
     on.click={game.cycle_jot(line, beat)}
   >
@@ -100,6 +102,7 @@ view Cell(track: Track, beat: Beat, pulse: Pulse?, is_extra: Bool = false) {
     class.now={player.beat_of(track) == beat}
     class.tried={chooser.tried.drips_on(beat)}
     class.extra={is_extra}
+    class.hinted={track is :clue(line) and hint_card.names_beat(line, beat)}
     role="img"
     aria-label="Beat {beat + 1}: {pulse_name(pulse)}{if is_extra { ", too many" } else { "" }}"
   >

@@ -1,0 +1,132 @@
+// One step of reasoning about one tile, from a clue or two and the player's notes.
+import ./attic { Attic }
+import ./chance { Chance }
+import ./grid { Grid, Line, Spot }
+import ./rhythm { Beat, Tile, all_beats, describe_options }
+import ./sheet { Sheet }
+import ./silences { keeps_silences }
+
+// A tile makes a single beat alone, joins another in a crowded one, or yields a single one.
+pub type Rule = alone | joins(Spot) | yields_to(Spot)
+
+pub type Reason = last_option | silences | beat(line: Line, beat: Beat, rule: Rule)
+
+// `left` is those of the tile's options that the reason permits.
+pub data Step { spot: Spot, reason: Reason, left: List<Tile> }
+
+// Whether what a reason says of its beat and of the line's other tiles is so.
+fn Reason.holds(self, answer: Attic, sheet: Sheet, spot: Spot) -> Bool {
+  :beat(line, beat, rule) = self else return true
+  spots = answer.grid.spots_in(line)
+  pulse = answer.pulse(line, beat)
+  spots.has(spot) and match rule {
+    :alone => pulse == :single and spots.all(at => at == spot or not could_drip(sheet, at, beat))
+    :joins(other) => pulse == :crowded
+      and other != spot
+      and spots.has(other)
+      and spots.all(at => at == spot or could_drip(sheet, at, beat) == (at == other))
+    :yields_to(other) =>
+      pulse == :single and other != spot and spots.has(other) and must_drip(sheet, other, beat)
+  }
+}
+
+fn could_drip(sheet: Sheet, spot: Spot, beat: Beat) -> Bool {
+  Chance.among(sheet.options(spot), beat) != :cannot_drip
+}
+
+fn must_drip(sheet: Sheet, spot: Spot, beat: Beat) -> Bool {
+  Chance.among(sheet.options(spot), beat) == :must_drip
+}
+
+fn Reason.permits(self, answer: Attic, spot: Spot, tile: Tile) -> Bool {
+  match self {
+    :last_option => true
+    :silences => keeps_silences(answer, spot, tile)
+    :beat(_, beat, :alone | :joins(_)) => tile.drips_on(beat)
+    :beat(_, beat, :yields_to(_)) => not tile.drips_on(beat)
+  }
+}
+
+// Of the first kind that has any steps, this is the first step that leaves the fewest options.
+pub fn next(answer: Attic, sheet: Sheet) -> Step? {
+  for kind in Kind.all {
+    steps = steps_of(kind, answer, sheet)
+    if not steps.is_empty() { return steps.min_by(step => step.left.size) }
+  }
+
+  none
+}
+
+type Kind = last_option | silences | beat
+
+fn steps_of(kind: Kind, answer: Attic, sheet: Sheet) -> List<Step> {
+  var steps = List<Step>()
+  for spot in 0..answer.tiles.size {
+    for reason in reasons_to_try(kind, answer.grid, spot) {
+      steps.push(step_by(reason, answer, sheet, spot) else continue)
+    }
+  }
+
+  steps
+}
+
+// These are in the order that breaks ties: row before column, and then the earliest beat.
+fn reasons_to_try(kind: Kind, grid: Grid, spot: Spot) -> List<Reason> {
+  match kind {
+    :last_option => [:last_option]
+    :silences => [:silences]
+    :beat => reasons_along(grid, grid.row_of(spot)) + reasons_along(grid, grid.column_of(spot))
+  }
+}
+
+fn reasons_along(grid: Grid, line: Line) -> List<Reason> {
+  spots = grid.spots_in(line)
+  rules = [Rule.alone] + spots.map(at => Rule.joins(at)) + spots.map(at => Rule.yields_to(at))
+  all_beats.flat_map(beat => rules.map(rule => Reason.beat(line, beat, rule)))
+}
+
+fn step_by(reason: Reason, answer: Attic, sheet: Sheet, spot: Spot) -> Step? {
+  if sheet.notes(spot).mark is not none or not reason.holds(answer, sheet, spot) { return none }
+  options = sheet.options(spot)
+  left = options.filter(tile => reason.permits(answer, spot, tile))
+  is_of_use = if reason == :last_option { left.size == 1 } else { left.size < options.size }
+  if is_of_use { Step { spot, reason, left } } else { none }
+}
+
+// The step with what it leaves now, or none if it no longer follows or has been carried out.
+pub fn Step.as_it_stands(self, answer: Attic, sheet: Sheet) -> Step? {
+  if sheet.notes(@spot).mark is not none or not @reason.holds(answer, sheet, @spot) { return none }
+  options = sheet.options(@spot)
+  left = options.filter(tile => @reason.permits(answer, @spot, tile))
+  if not left.all(tile => @left.has(tile)) { return none }
+
+  // A step that settles its tile isn't carried out until that's marked.
+  if @left.size == 1 or left.size < options.size { Step { ..self, left } } else { none }
+}
+
+pub fn Step.explain(self, grid: Grid) -> Text {
+  name = grid.name_of(@spot)
+  why = match @reason {
+    :last_option => "Everything else is crossed off."
+    :silences => {
+      lines = "{grid.row_of(@spot).describe()} and {grid.column_of(@spot).describe()}"
+      "{name} can't drip in the silences of {lines}."
+    }
+    :beat(line, beat, rule) => "Beat {beat + 1} of {line.describe()} is {rule.explain(grid, name)}."
+  }
+
+  match @left.size {
+    1 => "{why} Only {@left[0].describe()} is left for {name}."
+    2..=4 => "{why} That leaves {@left.size} options for {name}: {describe_options(@left)}."
+    else => "{why} That leaves {@left.size} options for {name}."
+  }
+}
+
+fn Rule.explain(self, grid: Grid, name: Str) -> Text {
+  match self {
+    :alone => "single, and no other tile there could drip then, so {name} must"
+    :joins(other) =>
+      "crowded, and only {grid.name_of(other)} could join in, so {name} must drip then"
+    :yields_to(other) => "single, and {grid.name_of(other)} must drip then, so {name} can't"
+  }
+}
