@@ -7,6 +7,7 @@ A listening puzzle. Rain is coming through a grid of ceiling tiles, and each row
 - Turn off **Written strips** to play by ear, and tap the blank beats to jot down what you hear.
 - **Rule out**, or a right click, crosses off a rhythm, and **Use silences** crosses off all that a tile's silences forbid. **Hint** points out a mistake or explains one step.
 - **How to play** lists the keys. With Rule out off, a number key skips the rhythms that you've ruled out, and only the arrows, Undo and Redo repeat when held.
+- On a phone of 390 by 664, the tiles, both clue strips and all sixteen choices fit on screen together, with tiles and choices at least 36 pixels each way. At a width of 320, a jot's cell is at least 22 pixels wide.
 - Your work is kept in the browser. **Undo** lasts until you reload or leave the attic, or another tab changes that attic.
 
 It's written in Stet, whose pages are experimental. It has only been tried in Chromium.

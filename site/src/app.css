@@ -34,6 +34,12 @@ main {
   box-shadow: 0 18px 36px -12px #000a;
 }
 
+/* On a phone, the tiles, the strips and the choices share one screen. */
+@media (max-width: 34rem) {
+  main { row-gap: 0.3rem }
+  .paper { gap: 0.2rem; margin-inline: -0.5rem; padding: 0.25rem 0.25rem 0.6rem }
+}
+
 @media (min-width: 58rem) {
   main { grid-template: auto 1fr / minmax(0, 40rem) 29rem; align-items: start }
   .scene { display: block; grid-area: 1 / 1 / 3 }

@@ -1,4 +1,4 @@
-import test_tabs { css, open_tab }
+import test_tabs { BrowserTab, css, open_blank_tab, open_tab }
 import ./reading { notices, ring, solve }
 import ./tour
 
@@ -59,6 +59,52 @@ test "the largest attic and its score fit a small phone" {
   expect not tab.overflows_horizontally(css("html, .paper"))
   tab.click("Next attic")
   expect tab.bounding_box(css(".lesson")).y >= 0.0
+}
+
+fn open_on_phone(address: Str, width: Int, height: Int) -> BrowserTab {
+  tab = open_blank_tab()
+  if each(true, false) { tab.add_touch_screen() }
+  tab.resize(width, height)
+  tab.visit(address)
+  tab
+}
+
+test "after one scroll, a phone shows every tile, both clue strips and every choice" {
+  set_time_limit(120s)
+  tab = open_on_phone("/?attic=12", 390, 664)
+  if each(false, true) { tab.click("Written strips") }
+  tab.scroll_by(css("html"), 0.0, tab.bounding_box(css("#tile-A1")).y - 4.0)
+  top = tab.bounding_box(css("#tile-A1")).y
+  targets = [
+    css("#tile-D4"),
+    "every 6 from beat 6",
+    css("#tile-A1"),
+    "Rule out",
+    "dry",
+    "Use silences",
+  ]
+  for target in targets {
+    tab.click(target)
+    expect tab.bounding_box(css("#tile-A1")).y == top
+    boxes = tab.bounding_boxes(css(".tile, .clue, .choice"))
+    expect boxes.size == 34 and boxes.all(box => 0.0 <= box.y <= 664.0 - box.height)
+  }
+
+  expect tab.bounding_boxes(css(".tile, .choice")).all(box => min(box.width, box.height) >= 36.0)
+  expect not tab.overflows_horizontally(css("html, .paper"))
+}
+
+test "a narrow phone has room for a hint, and for a finger on each jot" {
+  set_time_limit(120s)
+  tab = open_on_phone("/?attic=12", 320, 568)
+  tab.click("Written strips")
+  tab.click("Hint")
+  for width in [320, 369, 390] {
+    tab.resize(width, 568)
+    expect not tab.overflows_horizontally(css("html, .paper, .hint, .play"))
+    jots = tab.bounding_boxes(css("button.cell"))
+    expect jots.size == 24 and jots.all(box => box.width >= 22.0)
+  }
 }
 
 test "clicking about at random breaks nothing" {

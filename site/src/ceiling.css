@@ -7,6 +7,11 @@
   margin-inline: auto;
 }
 
+/* On a phone, it gets the height that the notebook leaves. */
+@media (max-width: 34rem) {
+  .ceiling { --height: clamp(16rem, 100svh - 24.5rem, 34rem) }
+}
+
 .tile {
   container-type: inline-size;
   position: relative;
@@ -32,6 +37,7 @@
 .tile:hover { background-color: var(--plaster) }
 .tile.sounding { background-color: #f8dca4 }
 .tile[aria-current="true"] { background-color: #fff8e8; box-shadow: 0 0 0 3px #5fc4f0, 0 0 16px #5fc4f099 }
+.hinted { z-index: 1 }
 .hinted::after { content: ""; position: absolute; inset: -4px; border: 4px dashed var(--hinted); border-radius: 8px }
 
 /* A leak leaves a damp patch with a tide mark. */
@@ -58,6 +64,12 @@
 }
 
 .left b { font-size: 27cqw; font-style: normal; font-variant-numeric: lining-nums }
+
+/* On a small tile, the name and the dial make way for each other. */
+@container (max-width: 4rem) {
+  .name { inset: 1px auto auto 2px; line-height: 1 }
+  .dial { position: relative; translate: 1px 1px }
+}
 
 /* Once the attic is solved, each leak has a brass pan of its own, and the dry tiles fade back. */
 .solved .tile { background-color: #24170e; box-shadow: none; transition: background-color 900ms }

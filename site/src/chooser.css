@@ -42,3 +42,14 @@
   background: var(--rust);
   rotate: -45deg;
 }
+
+/* On a phone, the choices are shorter, and the switch moves in beside them. */
+@media (max-width: 34rem) {
+  .chooser { gap: 3px 4px }
+  .choice { display: block; height: 2.375rem }
+  .choice :global(svg) { height: 100% }
+  .choice :global(.caption) { font-size: 36px }
+  .prompt { display: contents }
+  .prompt p { position: absolute; width: 1px; height: 1px; overflow: hidden; clip-path: inset(50%) }
+  .prompt label { grid-area: 1 / 4 / 2 / 7; justify-self: center }
+}

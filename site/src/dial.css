@@ -18,3 +18,9 @@ text { text-anchor: middle; dominant-baseline: central; font-weight: 700 }
 .detailed text { stroke: var(--halo, #c4e0e8); stroke-width: 3.5; stroke-linejoin: round; paint-order: stroke }
 .detailed .caption { font-size: 15px; translate: 0 -7px }
 .detail { font-size: 13px; font-weight: 400 }
+
+/* On a small tile, the words take more of the room. */
+@container (max-width: 4rem) {
+  .detailed .caption { font-size: 21px; translate: 0 -9px }
+  .detail { font-size: 19px; translate: 0 3px }
+}

@@ -61,3 +61,21 @@
 
 .legend em { margin-right: auto }
 .legend span { display: grid; grid-template-columns: 1rem auto; align-items: center; gap: 2px }
+
+/* On a phone, the strips are shorter, to share the screen with the tiles. */
+@media (max-width: 34rem) {
+  .guess { margin-bottom: 0.2rem }
+  .guess .play { min-height: 1.5rem }
+  .cell :global(svg) { max-height: 1.4rem }
+  .legend { column-gap: 0.3rem; font-size: 0.7rem }
+  .legend span { gap: 0 }
+}
+
+/* On the narrowest, a line goes by its pan's label alone, which leaves each beat 22 pixels. */
+@media (max-width: 23rem) {
+  .strip { grid-template-columns: 2.9rem repeat(12, minmax(0, 1fr)) }
+  .play { gap: 1px; margin-right: 0; padding-left: 1px }
+  .guess .play { font-size: 0.7rem }
+  .legend em { width: 100% }
+  .direction { display: none }
+}
