@@ -16,4 +16,6 @@
 }
 
 #mixture { border-top: 1px solid #fff4; color: white; font-weight: 700 }
+.dial-key { display: grid; grid-template-columns: 4.5rem 1fr; align-items: center; gap: 0.75rem }
+.dial-key p { margin: 0 }
 p { color: inherit }

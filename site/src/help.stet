@@ -3,12 +3,18 @@ import icons { Icon }
 import widgets/dialog
 import widgets/shortcuts
 import ./attic { Attic }
-import ./dial { PulseIcon }
+import ./dial { OptionsDial, PulseIcon }
 import ./grid { Line }
 import ./keys
+import ./rhythm { Leak, Tile }
 
 // Each column has one of the top row's two leaks.
 const example = Attic.parse("3@1 4@3 / - -") else panic("the example is miswritten")
+
+const example_options: List<Tile> = [
+  :leak(Leak { spacing: :three, first: 0 }),
+  :leak(Leak { spacing: :six, first: 0 }),
+]
 
 pub view Help(on.close) {
   <dialog.Dialog class="light sheet-of-paper" aria-label="How to play" on.close={on.close()}>
@@ -33,7 +39,32 @@ pub view Help(on.close) {
       "top. A pan gets a green check when your marks sound just like it. Check them all, and the attic "
       "plays its own piece of music. You needn't mark the dry tiles, and you never need to guess."
     </p>
-    <p>"For a real test, turn off " <b>"Written strips"</b> " and play by ear."</p>
+    <h3>"One step at a time"</h3>
+    <p>
+      "A tile's options are its mark, or else whatever you haven't crossed off with "
+      <b>"Rule out"</b> ". " <b>"Use silences"</b> " crosses off each rhythm of the selected tile "
+      "that drips on a silent beat of its row or column. It leaves a marked tile alone."
+    </p>
+    <div class="dial-key">
+      <OptionsDial options={example_options}/>
+      <p>
+        "A tile with crossings has a dial. It " <b>"must"</b> " drip on a solid dot, since all its "
+        "options do. It " <b>"may"</b> " on a ring, where only some do, and " <b>"can't"</b>
+        " on a speck. This one is every 3 or every 6, from beat 1."
+      </p>
+    </div>
+    <p>
+      <b>"Hint"</b> " points out a mistake, or else takes one step from your marks and crossings: a "
+      "tile's last option, what its silences forbid, or what one beat decides. A tile drips on a "
+      "single beat if no other in that line could, and on a crowded one if only one other could. It "
+      "doesn't drip on a single beat if another must. Work through the step by hand, or let the "
+      "hint's button do it."
+    </p>
+    <p>
+      "For a real test, turn off " <b>"Written strips"</b> " and play by ear. Each beat starts "
+      "blank, and tapping it jots silent, single, crowded and blank again. Use silences then goes "
+      "only by the beats that you've jotted as silent, right or wrong. Hints ignore your jots."
+    </p>
     <details>
       <summary>"Keyboard"</summary>
       <p>

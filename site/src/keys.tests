@@ -33,6 +33,7 @@ test "the help's example adds up, and keys don't reach the attic behind it" {
   expect strip(tab, "first-leak") == "o..o..o..o.."
   expect strip(tab, "second-leak") == "..o...o...o."
   expect strip(tab, "mixture") == "o.oo..X..oo."
+  expect tab.count(css(".dial-key .must")) == 2 and tab.count(css(".dial-key .may")) == 2
   tab.press("2")
   tab.press("escape")
   expect marks(tab)[0] == "unknown"
