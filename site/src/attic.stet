@@ -1,6 +1,6 @@
 // A ceiling of tiles, and the clues that its pans give.
 import json { Json }
-import ./grid { Grid, Line, Side }
+import ./grid { Grid, Line, Side, Spot }
 import ./rhythm { Beat, Tile, loop_beats }
 
 // All that a pan tells of one beat. Two drips and four are both just crowded.
@@ -43,6 +43,26 @@ pub fn Attic.pulse(self, line: Line, beat: Beat) -> Pulse {
     1 => :single
     else => :crowded
   }
+}
+
+// A beat sounds if one of the line's tiles drips then, and is crowded if two different ones do.
+pub proof fn pulse_by_tiles(attic: Attic, line: Line, beat: Beat) {
+  spec spots = attic.grid.spots_in(line)
+  spec pulse = attic.pulse(line, beat)
+  claim (pulse != :silent) == any one in spots { attic.tiles[one].drips_on(beat) }
+  claim (pulse == :crowded) == any one in spots {
+    any other in spots {
+      one != other and attic.tiles[one].drips_on(beat) and attic.tiles[other].drips_on(beat)
+    }
+  }
+
+  dripping = spots.filter(spot => attic.tiles[spot].drips_on(beat))
+  prove dripping.size == attic.drip_count(line, beat)
+  prove every spot: Spot {
+    dripping.has(spot) == (spots.has(spot) and attic.tiles[spot].drips_on(beat))
+  }
+
+  prove if dripping.size >= 2 { dripping[0] != dripping[1] }
 }
 
 // A line's clue. Both its sound and its written strip are made from this.

@@ -25,7 +25,9 @@ pub view PulseMark(pulse: Pulse?, x: F64 = 0.0, y: F64 = 0.0) {
       none => <rect x="-3.5" y="-3.5" width="7" height="7" rx="1"/>
       some(:silent) => <circle r="1.2"/>
       some(:single) => <circle r="4.2"/>
-      some(:crowded) => <path d="M0-7 1.8-3.1 6.1-3.5 3.6 0 6.1 3.5 1.8 3.1 0 7-1.8 3.1-6.1 3.5-3.6 0-6.1-3.5-1.8-3.1Z"/>
+      some(
+        :crowded
+      ) => <path d="M0-7 1.8-3.1 6.1-3.5 3.6 0 6.1 3.5 1.8 3.1 0 7-1.8 3.1-6.1 3.5-3.6 0-6.1-3.5-1.8-3.1Z"/>
     }
   </g>
 }

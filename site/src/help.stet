@@ -54,7 +54,8 @@ pub view Help(on.close) {
       </p>
     </div>
     <p>
-      <b>"Hint"</b> " points out a mistake, or else takes one step from your marks and crossings: a "
+      <b>"Hint"</b>
+      " points out a mistake, or else takes one step from your marks and crossings: a "
       "tile's last option, what its silences forbid, or what one beat decides. A tile drips on a "
       "single beat if no other in that line could, and on a crowded one if only one other could. It "
       "doesn't drip on a single beat if another must. Work through the step by hand, or let the "

@@ -34,8 +34,8 @@ pub fn find(answer: Attic, sheet: Sheet) -> Hint? {
   }
 
   claim if result is some(:step(given)) {
-    given.spot < answer.tiles.size
-      and sheet.notes(given.spot).mark is none
+    given.is_true_of(answer, sheet)
+      and given.follows(answer, sheet)
       and given.left.has(answer.tiles[given.spot])
   }
 
@@ -43,7 +43,10 @@ pub fn find(answer: Attic, sheet: Sheet) -> Hint? {
     if is_mistaken(answer, sheet, spot) { return Hint.mistake(spot) }
   }
 
-  Hint.step(try step.next(answer, sheet))
+  prove sheet.allows(answer)
+  found = try step.next(answer, sheet)
+  proof step.a_true_step_follows(found, answer, sheet)
+  Hint.step(found)
 }
 
 // What to show of an earlier hint, now that the notes may have changed. It's none if that should

@@ -33,6 +33,7 @@ pub fn Sheet.notes(self, spot: Spot) -> TileNotes { @tiles.get(spot) else TileNo
 
 // What the notes still allow a tile to be: its mark, or else whatever isn't ruled out.
 pub fn Sheet.options(self, spot: Spot) -> List<Tile> {
+  claim every tile: Tile { result.has(tile) == @is_option(spot, tile) }
   claim every tile: Tile {
     result.count(other => other == tile) == (if @is_option(spot, tile) { 1 } else { 0 })
   }
@@ -46,6 +47,10 @@ pub spec fn Sheet.is_option(self, spot: Spot, tile: Tile) -> Bool {
   if @notes(spot).mark is some(mark) { tile == mark } else { not @rules_out(spot, tile) }
 }
 
+pub spec fn Sheet.allows(self, attic: Attic) -> Bool {
+  every spot in 0..attic.tiles.size { @is_option(spot, attic.tiles[spot]) }
+}
+
 // The attic that the marks describe. A tile with no mark counts as dry.
 pub fn Sheet.guess(self, grid: Grid) -> Attic {
   claim result.grid == grid
@@ -56,7 +61,9 @@ pub fn Sheet.guess(self, grid: Grid) -> Attic {
   Attic { grid, tiles: List.filled_by(grid.tile_count(), spot => @notes(spot).mark else Tile.dry) }
 }
 
-pub spec fn Sheet.rules_out(self, spot: Spot, tile: Tile) -> Bool { @notes(spot).ruled_out.has(tile) }
+pub spec fn Sheet.rules_out(self, spot: Spot, tile: Tile) -> Bool {
+  @notes(spot).ruled_out.has(tile)
+}
 
 pub spec fn Sheet.differs_only_at(self, spot: Spot, earlier: Sheet) -> Bool {
   @jots == earlier.jots
@@ -147,7 +154,16 @@ pub fn Sheet.keep_only(edit self, spot: Spot, kept: [Tile]) {
   notes = @notes(spot)
   others = all_tiles.filter(tile => not kept.has(tile) and not notes.ruled_out.has(tile))
   if notes.mark is not none or others.is_empty() { return }
-  @write(spot, TileNotes { ruled_out: notes.ruled_out + others })
+  prove every tile: Tile {
+    others.has(tile) == (not kept.has(tile) and not notes.ruled_out.has(tile))
+  }
+
+  ruled_out = notes.ruled_out + others
+  prove every tile: Tile {
+    ruled_out.has(tile) == (@rules_out(spot, tile) or not kept.has(tile))
+  }
+
+  @write(spot, TileNotes { ruled_out })
 }
 
 pub fn Sheet.erase(edit self, spot: Spot) {

@@ -1,10 +1,10 @@
 // One step of reasoning about one tile, from a clue or two and the player's notes.
-import ./attic { Attic }
+import ./attic { Attic, pulse_by_tiles }
 import ./chance { Chance }
 import ./grid { Grid, Line, Spot }
 import ./rhythm { Beat, Tile, all_beats, describe_options }
 import ./sheet { Sheet }
-import ./silences { keeps_silences }
+import ./silences { keeps_silences, the_answer_keeps_its_silences }
 
 // A tile makes a single beat alone, joins another in a crowded one, or yields a single one.
 pub type Rule = alone | joins(Spot) | yields_to(Spot)
@@ -47,8 +47,82 @@ fn Reason.permits(self, answer: Attic, spot: Spot, tile: Tile) -> Bool {
   }
 }
 
+// Whether another attic agrees with the answer on the clues that a reason names.
+spec fn Reason.is_heard_in(self, attic: Attic, answer: Attic, spot: Spot) -> Bool {
+  attic.grid == answer.grid and match self {
+    :last_option => true
+    :silences => every beat: Beat {
+      (row, column) = (answer.grid.row_of(spot), answer.grid.column_of(spot))
+      (answer.pulse(row, beat) != :silent or attic.pulse(row, beat) == :silent)
+        and (answer.pulse(column, beat) != :silent or attic.pulse(column, beat) == :silent)
+    }
+    :beat(line, beat, _) => attic.pulse(line, beat) == answer.pulse(line, beat)
+  }
+}
+
+// It's about an unmarked tile, its reason holds, and it lists once each option that's permitted.
+pub spec fn Step.is_true_of(self, answer: Attic, sheet: Sheet) -> Bool {
+  @spot < answer.tiles.size
+    and sheet.notes(@spot).mark is none
+    and @reason.holds(answer, sheet, @spot)
+    and every tile: Tile {
+      is_left = sheet.is_option(@spot, tile) and @reason.permits(answer, @spot, tile)
+      @left.count(other => other == tile) == (if is_left { 1 } else { 0 })
+    }
+}
+
+// It's right for every attic that fits the notes and the clues that it names, whatever the rest
+// say.
+pub spec fn Step.follows(self, answer: Attic, sheet: Sheet) -> Bool {
+  every attic: Attic {
+    if sheet.allows(attic) and @reason.is_heard_in(attic, answer, @spot) {
+      @left.has(attic.tiles[@spot])
+    }
+  }
+}
+
+proof fn a_reason_is_sound(reason: Reason, answer: Attic, sheet: Sheet, spot: Spot, attic: Attic) {
+  require spot < answer.tiles.size and reason.holds(answer, sheet, spot)
+  require sheet.allows(attic) and reason.is_heard_in(attic, answer, spot)
+  claim reason.permits(answer, spot, attic.tiles[spot])
+
+  match reason {
+    :last_option => {}
+    :silences => the_answer_keeps_its_silences(attic, spot)
+    :beat(line, beat, _) => {
+      pulse_by_tiles(attic, line, beat)
+      prove every at in answer.grid.spots_in(line) { sheet.options(at).has(attic.tiles[at]) }
+      prove every at in answer.grid.spots_in(line) {
+        if attic.tiles[at].drips_on(beat) {
+          could_drip(sheet, at, beat)
+        } else {
+          not must_drip(sheet, at, beat)
+        }
+      }
+    }
+  }
+}
+
+pub proof fn a_true_step_follows(step: Step, answer: Attic, sheet: Sheet) {
+  require step.is_true_of(answer, sheet)
+  claim step.follows(answer, sheet)
+  claim if sheet.allows(answer) { step.left.has(answer.tiles[step.spot]) }
+
+  prove every attic: Attic {
+    if sheet.allows(attic) and step.reason.is_heard_in(attic, answer, step.spot) {
+      step.left.has(attic.tiles[step.spot])
+    }
+  } by {
+    if sheet.allows(attic) and step.reason.is_heard_in(attic, answer, step.spot) {
+      a_reason_is_sound(step.reason, answer, sheet, step.spot, attic)
+    }
+  }
+}
+
 // Of the first kind that has any steps, this is the first step that leaves the fewest options.
 pub fn next(answer: Attic, sheet: Sheet) -> Step? {
+  claim if result is some(step) { step.is_true_of(answer, sheet) }
+
   for kind in Kind.all {
     steps = steps_of(kind, answer, sheet)
     if not steps.is_empty() { return steps.min_by(step => step.left.size) }
@@ -60,6 +134,8 @@ pub fn next(answer: Attic, sheet: Sheet) -> Step? {
 type Kind = last_option | silences | beat
 
 fn steps_of(kind: Kind, answer: Attic, sheet: Sheet) -> List<Step> {
+  claim every step in result { step.is_true_of(answer, sheet) }
+
   var steps = List<Step>()
   for spot in 0..answer.tiles.size {
     for reason in reasons_to_try(kind, answer.grid, spot) {
@@ -86,6 +162,9 @@ fn reasons_along(grid: Grid, line: Line) -> List<Reason> {
 }
 
 fn step_by(reason: Reason, answer: Attic, sheet: Sheet, spot: Spot) -> Step? {
+  proved require spot < answer.tiles.size
+  claim if result is some(step) { step.is_true_of(answer, sheet) }
+
   if sheet.notes(spot).mark is not none or not reason.holds(answer, sheet, spot) { return none }
   options = sheet.options(spot)
   left = options.filter(tile => reason.permits(answer, spot, tile))
@@ -95,6 +174,11 @@ fn step_by(reason: Reason, answer: Attic, sheet: Sheet, spot: Spot) -> Step? {
 
 // The step with what it leaves now, or none if it no longer follows or has been carried out.
 pub fn Step.as_it_stands(self, answer: Attic, sheet: Sheet) -> Step? {
+  require @spot < answer.tiles.size
+  claim if result is some(step) {
+    step.is_true_of(answer, sheet) and (step.spot, step.reason) == (@spot, @reason)
+  }
+
   if sheet.notes(@spot).mark is not none or not @reason.holds(answer, sheet, @spot) { return none }
   options = sheet.options(@spot)
   left = options.filter(tile => @reason.permits(answer, @spot, tile))

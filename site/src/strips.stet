@@ -40,7 +40,9 @@ view Legend() {
 view ClueStrip(line: Line) {
   <div class="strip clue" id="clue-{line.label()}">
     <PlayButton track={:clue(line)} label="Listen to {line.describe()}">
-      <span class="direction">if line is :row(_) { "row " } else { "column " }</span>
+      <span class="direction">
+        if line is :row(_) { "row " } else { "column " }
+      </span>
       {line.label()}
     </PlayButton>
     for beat, pulse in game.written(line) key beat {
