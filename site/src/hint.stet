@@ -1,6 +1,9 @@
 // Finds a mistake, or else the next step that a stuck player could take, and carries it out.
 import ./attic { Attic }
 import ./grid { Spot }
+import ./no_dead_end { steps_last_to_the_end }
+import ./puzzle { Puzzle }
+import ./rhythm { Tile }
 import ./sheet { Sheet }
 import ./step { Step }
 
@@ -39,6 +42,9 @@ pub fn find(answer: Attic, sheet: Sheet) -> Hint? {
       and given.left.has(answer.tiles[given.spot])
   }
 
+  claim if result is some(:step(given)) { given.reason.gives_a_step(answer, sheet, given.spot) }
+  claim if result is none { sheet.allows(answer) and step.has_no_steps(answer, sheet) }
+
   for spot in 0..answer.tiles.size {
     if is_mistaken(answer, sheet, spot) { return Hint.mistake(spot) }
   }
@@ -52,10 +58,21 @@ pub fn find(answer: Attic, sheet: Sheet) -> Hint? {
 // What to show of an earlier hint, now that the notes may have changed. It's none if that should
 // go.
 pub fn Hint.as_it_stands(self, answer: Attic, sheet: Sheet) -> Hint? {
+  claim if result is some(standing) { standing.spot() == @spot() }
+  claim if result is some(:mistake(spot)) { is_mistaken(answer, sheet, spot) }
+  claim if result is some(:step(given)) {
+    given.is_true_of(answer, sheet)
+      and given.follows(answer, sheet)
+      and given.left.has(answer.tiles[given.spot])
+      and (given.left.size == 1
+        or any tile in sheet.options(given.spot) { not given.left.has(tile) })
+  }
+
   match self {
     :mistake(spot) => if is_mistaken(answer, sheet, spot) { self } else { none }
     :step(given) => {
       standing = try given.as_it_stands(answer, sheet)
+      proof step.a_true_step_follows(standing, answer, sheet)
 
       // If the tile's answer has been crossed off since, whatever is left would be wrong.
       is_right = standing.left.has(answer.tiles[given.spot])
@@ -64,14 +81,59 @@ pub fn Hint.as_it_stands(self, answer: Attic, sheet: Sheet) -> Hint? {
   }
 }
 
+// The tile has gained its right mark, or has lost an option, gained none and kept its answer. That
+// can only happen so often.
+spec fn is_nearer(answer: Attic, spot: Spot, before: Sheet, after: Sheet) -> Bool {
+  right = answer.tiles[spot]
+  if after.notes(spot).mark is some(mark) {
+    mark == right and before.notes(spot).mark != right
+  } else {
+    before.notes(spot).mark is none
+      and after.is_option(spot, right)
+      and every tile: Tile {
+        before.is_option(spot, tile) or not after.is_option(spot, tile)
+      }
+      and any tile: Tile {
+        before.is_option(spot, tile) and not after.is_option(spot, tile)
+      }
+  }
+}
+
 // Another tab may have changed the sheet since the hint was shown, so it's judged again here.
 pub fn Hint.carry_out(self, answer: Attic, edit sheet: Sheet) {
   claim sheet.differs_only_at(@spot(), old sheet)
+  claim if @as_it_stands(answer, old sheet) is not none {
+    is_nearer(answer, @spot(), old sheet, sheet)
+  }
 
   standing = @as_it_stands(answer, sheet) else return
   match standing {
     :mistake(spot) => sheet.toggle_mark(spot, answer.tiles[spot])
     :step(given) if given.left.size == 1 => sheet.toggle_mark(given.spot, given.left[0])
-    :step(given) => sheet.keep_only(given.spot, given.left)
+    :step(given) => {
+      spec going = sheet.options(given.spot).first_where(tile => not given.left.has(tile))
+      sheet.keep_only(given.spot, given.left)
+      prove going is some(tile)
+        and (old sheet).is_option(given.spot, tile)
+        and not sheet.is_option(given.spot, tile)
+    }
+  }
+}
+
+// Whatever the notes, there's a hint to carry out until the puzzle is solved.
+pub proof fn hints_never_run_out(puzzle: Puzzle, sheet: Sheet) {
+  spec answer = puzzle.answer
+
+  require sheet.guess(answer.grid) != answer
+
+  claim if find(answer, sheet) returns found {
+    found is some(given) and given.as_it_stands(answer, sheet) is not none
+  }
+
+  if find(answer, sheet) returns found {
+    if found is none { steps_last_to_the_end(puzzle, sheet) }
+    if found is some(:step(given)) and given.as_it_stands(answer, sheet) is some(standing) {
+      step.a_true_step_follows(standing, answer, sheet)
+    }
   }
 }

@@ -1,8 +1,8 @@
 // One step of reasoning about one tile, from a clue or two and the player's notes.
 import ./attic { Attic, pulse_by_tiles }
 import ./chance { Chance }
-import ./grid { Grid, Line, Spot }
-import ./rhythm { Beat, Tile, all_beats, describe_options }
+import ./grid { Grid, Line, Spot, each_tile_drips_into_two_pans }
+import ./rhythm { Beat, Tile, describe_options, loop_beats }
 import ./sheet { Sheet }
 import ./silences { keeps_silences, the_answer_keeps_its_silences }
 
@@ -15,7 +15,7 @@ pub type Reason = last_option | silences | beat(line: Line, beat: Beat, rule: Ru
 pub data Step { spot: Spot, reason: Reason, left: List<Tile> }
 
 // Whether what a reason says of its beat and of the line's other tiles is so.
-fn Reason.holds(self, answer: Attic, sheet: Sheet, spot: Spot) -> Bool {
+pub fn Reason.holds(self, answer: Attic, sheet: Sheet, spot: Spot) -> Bool {
   :beat(line, beat, rule) = self else return true
   spots = answer.grid.spots_in(line)
   pulse = answer.pulse(line, beat)
@@ -30,21 +30,31 @@ fn Reason.holds(self, answer: Attic, sheet: Sheet, spot: Spot) -> Bool {
   }
 }
 
-fn could_drip(sheet: Sheet, spot: Spot, beat: Beat) -> Bool {
+pub fn could_drip(sheet: Sheet, spot: Spot, beat: Beat) -> Bool {
   Chance.among(sheet.options(spot), beat) != :cannot_drip
 }
 
-fn must_drip(sheet: Sheet, spot: Spot, beat: Beat) -> Bool {
+pub fn must_drip(sheet: Sheet, spot: Spot, beat: Beat) -> Bool {
   Chance.among(sheet.options(spot), beat) == :must_drip
 }
 
-fn Reason.permits(self, answer: Attic, spot: Spot, tile: Tile) -> Bool {
+pub fn Reason.permits(self, answer: Attic, spot: Spot, tile: Tile) -> Bool {
   match self {
     :last_option => true
     :silences => keeps_silences(answer, spot, tile)
     :beat(_, beat, :alone | :joins(_)) => tile.drips_on(beat)
     :beat(_, beat, :yields_to(_)) => not tile.drips_on(beat)
   }
+}
+
+fn Reason.leaves(self, answer: Attic, spot: Spot, options: [Tile]) -> List<Tile> {
+  claim every tile: Tile {
+    result.has(tile) == (options.has(tile) and @permits(answer, spot, tile))
+  }
+
+  claim (result.size < options.size) == any tile in options { not @permits(answer, spot, tile) }
+
+  options.filter(tile => @permits(answer, spot, tile))
 }
 
 // Whether another attic agrees with the answer on the clues that a reason names.
@@ -81,7 +91,13 @@ pub spec fn Step.follows(self, answer: Attic, sheet: Sheet) -> Bool {
   }
 }
 
-proof fn a_reason_is_sound(reason: Reason, answer: Attic, sheet: Sheet, spot: Spot, attic: Attic) {
+pub proof fn a_reason_is_sound(
+  reason: Reason,
+  answer: Attic,
+  sheet: Sheet,
+  spot: Spot,
+  attic: Attic,
+) {
   require spot < answer.tiles.size and reason.holds(answer, sheet, spot)
   require sheet.allows(attic) and reason.is_heard_in(attic, answer, spot)
   claim reason.permits(answer, spot, attic.tiles[spot])
@@ -119,9 +135,36 @@ pub proof fn a_true_step_follows(step: Step, answer: Attic, sheet: Sheet) {
   }
 }
 
+// No reason gives a step for any tile.
+pub spec fn has_no_steps(answer: Attic, sheet: Sheet) -> Bool {
+  every spot in 0..answer.tiles.size {
+    every reason: Reason { not reason.gives_a_step(answer, sheet, spot) }
+  }
+}
+
+pub spec fn Reason.gives_a_step(self, answer: Attic, sheet: Sheet, spot: Spot) -> Bool {
+  sheet.notes(spot).mark is none
+    and @holds(answer, sheet, spot)
+    and if self == :last_option {
+      sheet.options(spot).size == 1
+    } else {
+      any tile in sheet.options(spot) { not @permits(answer, spot, tile) }
+    }
+}
+
+spec fn Reason.kind(self) -> Kind {
+  match self {
+    :last_option => :last_option
+    :silences => :silences
+    :beat(_, _, _) => :beat
+  }
+}
+
 // Of the first kind that has any steps, this is the first step that leaves the fewest options.
 pub fn next(answer: Attic, sheet: Sheet) -> Step? {
   claim if result is some(step) { step.is_true_of(answer, sheet) }
+  claim if result is none { has_no_steps(answer, sheet) }
+  claim if result is some(step) { step.reason.gives_a_step(answer, sheet, step.spot) }
 
   for kind in Kind.all {
     steps = steps_of(kind, answer, sheet)
@@ -135,11 +178,39 @@ type Kind = last_option | silences | beat
 
 fn steps_of(kind: Kind, answer: Attic, sheet: Sheet) -> List<Step> {
   claim every step in result { step.is_true_of(answer, sheet) }
+  claim every step in result { step.reason.gives_a_step(answer, sheet, step.spot) }
+  claim if result.is_empty() {
+    every spot in 0..answer.tiles.size {
+      every reason: Reason {
+        reason.kind() != kind or not reason.gives_a_step(answer, sheet, spot)
+      }
+    }
+  }
 
   var steps = List<Step>()
   for spot in 0..answer.tiles.size {
-    for reason in reasons_to_try(kind, answer.grid, spot) {
+    invariant if steps.is_empty() {
+      every earlier in 0..spot {
+        every reason: Reason {
+          reason.kind() != kind or not reason.gives_a_step(answer, sheet, earlier)
+        }
+      }
+    }
+
+    reasons = reasons_to_try(kind, answer.grid, spot)
+    spec had_none = steps.is_empty()
+    for at, reason in reasons {
+      invariant if steps.is_empty() {
+        had_none and every tried in reasons[..at] { not tried.gives_a_step(answer, sheet, spot) }
+      }
+
       steps.push(step_by(reason, answer, sheet, spot) else continue)
+    }
+
+    prove every reason: Reason {
+      if reason.kind() == kind and reason.holds(answer, sheet, spot) { reasons.has(reason) }
+    } by {
+      if reason.holds(answer, sheet, spot) { no_reason_goes_untried(reason, answer, sheet, spot) }
     }
   }
 
@@ -155,19 +226,60 @@ fn reasons_to_try(kind: Kind, grid: Grid, spot: Spot) -> List<Reason> {
   }
 }
 
+proof fn no_reason_goes_untried(reason: Reason, answer: Attic, sheet: Sheet, spot: Spot) {
+  require spot < answer.tiles.size and reason.holds(answer, sheet, spot)
+  claim reasons_to_try(reason.kind(), answer.grid, spot).has(reason)
+
+  if reason is :beat(line, _, rule) {
+    each_tile_drips_into_two_pans(answer.grid, spot, line)
+    prove line == answer.grid.row_of(spot) or line == answer.grid.column_of(spot)
+    prove rules_among(answer.grid.spots_in(line)).has(rule) by { cases rule }
+    prove reasons_along(answer.grid, line).has(reason)
+  }
+}
+
 fn reasons_along(grid: Grid, line: Line) -> List<Reason> {
-  spots = grid.spots_in(line)
-  rules = [Rule.alone] + spots.map(at => Rule.joins(at)) + spots.map(at => Rule.yields_to(at))
-  all_beats.flat_map(beat => rules.map(rule => Reason.beat(line, beat, rule)))
+  claim every beat: Beat {
+    every rule in rules_among(grid.spots_in(line)) { result.has(:beat(line, beat, rule)) }
+  }
+
+  rules = rules_among(grid.spots_in(line))
+  var reasons = List<Reason>()
+  for beat in 0..loop_beats {
+    invariant every earlier: Beat {
+      earlier >= beat or every rule in rules { reasons.has(:beat(line, earlier, rule)) }
+    }
+
+    more = rules.map(rule => Reason.beat(line, beat, rule))
+    prove every rule in rules { more.has(:beat(line, beat, rule)) }
+    reasons.extend(more)
+  }
+
+  reasons
+}
+
+fn rules_among(spots: [Spot]) -> List<Rule> {
+  claim result.has(:alone)
+  claim every at in spots { result.has(:joins(at)) and result.has(:yields_to(at)) }
+
+  var rules: List<Rule> = [:alone]
+  for at in spots {
+    rules.push(:joins(at))
+    rules.push(:yields_to(at))
+  }
+
+  rules
 }
 
 fn step_by(reason: Reason, answer: Attic, sheet: Sheet, spot: Spot) -> Step? {
   proved require spot < answer.tiles.size
   claim if result is some(step) { step.is_true_of(answer, sheet) }
+  claim (result is not none) == reason.gives_a_step(answer, sheet, spot)
+  claim if result is some(step) { (step.spot, step.reason) == (spot, reason) }
 
   if sheet.notes(spot).mark is not none or not reason.holds(answer, sheet, spot) { return none }
   options = sheet.options(spot)
-  left = options.filter(tile => reason.permits(answer, spot, tile))
+  left = reason.leaves(answer, spot, options)
   is_of_use = if reason == :last_option { left.size == 1 } else { left.size < options.size }
   if is_of_use { Step { spot, reason, left } } else { none }
 }
@@ -179,13 +291,38 @@ pub fn Step.as_it_stands(self, answer: Attic, sheet: Sheet) -> Step? {
     step.is_true_of(answer, sheet) and (step.spot, step.reason) == (@spot, @reason)
   }
 
+  claim if result is some(step) {
+    step.left.size <= 1 or any tile in sheet.options(@spot) { not step.left.has(tile) }
+  }
+
+  claim if @is_true_of(answer, sheet) and @reason.gives_a_step(answer, sheet, @spot) {
+    result is not none
+  }
+
   if sheet.notes(@spot).mark is not none or not @reason.holds(answer, sheet, @spot) { return none }
   options = sheet.options(@spot)
-  left = options.filter(tile => @reason.permits(answer, @spot, tile))
+  left = @reason.leaves(answer, @spot, options)
+  prove every tile in left {
+    if @is_true_of(answer, sheet) { @left.count(other => other == tile) == 1 and @left.has(tile) }
+  }
+
   if not left.all(tile => @left.has(tile)) { return none }
+  prove if @is_true_of(answer, sheet) and @reason == :last_option and options.size == 1 {
+    left.size == 1 and @left.size == 1
+  } by {
+    if @is_true_of(answer, sheet) and @reason == :last_option and options.size == 1 {
+      prove every tile in @left {
+        @left.count(other => other == tile) > 0 and options.has(tile)
+      }
+
+      prove every tile in @left { tile == options[0] }
+      prove @left.count(other => other == options[0]) == 1
+    }
+  }
 
   // A step that settles its tile isn't carried out until that's marked.
-  if @left.size == 1 or left.size < options.size { Step { ..self, left } } else { none }
+  is_settled = @left.size == 1 and left.size == 1
+  if is_settled or left.size < options.size { Step { ..self, left } } else { none }
 }
 
 pub fn Step.explain(self, grid: Grid) -> Text {

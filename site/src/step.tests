@@ -1,4 +1,4 @@
-import ./rhythm { all_tiles }
+import ./rhythm { all_beats, all_tiles }
 import ./samples { Scribble, attic_from, scribbled }
 import ./tour
 
