@@ -1,6 +1,6 @@
 // A ceiling of tiles, and the clues that its pans give.
 import json { Json }
-import ./grid { Grid, Line, Side, Spot }
+import ./grid { Grid, Line, Side }
 import ./rhythm { Beat, Tile, loop_beats }
 
 // All that a pan tells of one beat. Two drips and four are both just crowded.
@@ -58,10 +58,6 @@ pub proof fn pulse_by_tiles(attic: Attic, line: Line, beat: Beat) {
 
   dripping = spots.filter(spot => attic.tiles[spot].drips_on(beat))
   prove dripping.size == attic.drip_count(line, beat)
-  prove every spot: Spot {
-    dripping.has(spot) == (spots.has(spot) and attic.tiles[spot].drips_on(beat))
-  }
-
   prove if dripping.size >= 2 { dripping[0] != dripping[1] }
 }
 

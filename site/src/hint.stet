@@ -49,7 +49,6 @@ pub fn find(answer: Attic, sheet: Sheet) -> Hint? {
     if is_mistaken(answer, sheet, spot) { return Hint.mistake(spot) }
   }
 
-  prove sheet.allows(answer)
   found = try step.next(answer, sheet)
   proof step.a_true_step_follows(found, answer, sheet)
   Hint.step(found)
@@ -110,13 +109,7 @@ pub fn Hint.carry_out(self, answer: Attic, edit sheet: Sheet) {
   match standing {
     :mistake(spot) => sheet.toggle_mark(spot, answer.tiles[spot])
     :step(given) if given.left.size == 1 => sheet.toggle_mark(given.spot, given.left[0])
-    :step(given) => {
-      spec going = sheet.options(given.spot).first_where(tile => not given.left.has(tile))
-      sheet.keep_only(given.spot, given.left)
-      prove going is some(tile)
-        and (old sheet).is_option(given.spot, tile)
-        and not sheet.is_option(given.spot, tile)
-    }
+    :step(given) => sheet.keep_only(given.spot, given.left)
   }
 }
 

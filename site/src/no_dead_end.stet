@@ -5,14 +5,12 @@ import ./puzzle { Puzzle }
 import ./rhythm { Beat }
 import ./sheet { Sheet }
 import ./solver { is_spent, is_stuck }
-import ./step { Reason, a_reason_is_sound, could_drip, has_no_steps, must_drip }
+import ./step { Reason, a_reason_is_sound, has_no_steps }
 
 proof fn every_option_is_permitted(reason: Reason, answer: Attic, sheet: Sheet, spot: Spot) {
   require sheet.allows(answer) and has_no_steps(answer, sheet) and spot < answer.tiles.size
   require reason.holds(answer, sheet, spot)
   claim every tile in sheet.options(spot) { reason.permits(answer, spot, tile) }
-
-  prove not reason.gives_a_step(answer, sheet, spot)
 
   a_reason_is_sound(reason, answer, sheet, spot, answer)
 }
@@ -27,7 +25,6 @@ proof fn every_beat_is_spent(answer: Attic, sheet: Sheet, line: Line, spot: Spot
   sure = spots.filter(other => other != spot and sheet.options(other).all(it => it.drips_on(beat)))
   able = spots.filter(other => other != spot and sheet.options(other).any(it => it.drips_on(beat)))
   prove every at in spots { sheet.options(at).has(answer.tiles[at]) }
-  prove every at in spots { able.has(at) == (at != spot and could_drip(sheet, at, beat)) }
   pulse_by_tiles(answer, line, beat)
   match answer.pulse(line, beat) {
     :silent => {
@@ -41,18 +38,11 @@ proof fn every_beat_is_spent(answer: Attic, sheet: Sheet, line: Line, spot: Spot
       }
 
       if sure.size > 0 {
-        prove spots.has(sure[0]) and sure[0] != spot and must_drip(sheet, sure[0], beat)
         every_option_is_permitted(:beat(line, beat, :yields_to(sure[0])), answer, sheet, spot)
       }
     }
     :crowded => {
-      prove every at in spots {
-        if at != spot and answer.tiles[at].drips_on(beat) { able.has(at) }
-      }
-
-      prove able.size >= 1
       if able.size == 1 {
-        prove spots.has(able[0]) and able[0] != spot
         every_option_is_permitted(:beat(line, beat, :joins(able[0])), answer, sheet, spot)
       }
     }
@@ -75,11 +65,9 @@ pub proof fn steps_last_to_the_end(puzzle: Puzzle, sheet: Sheet) {
     every_beat_is_spent(answer, sheet, line, spot, beat)
   }
 
+  // A puzzle then leaves each tile one option, which would be a step if the tile had no mark.
   prove is_stuck(sheet, answer)
   prove every spot in 0..answer.tiles.size { sheet.notes(spot).mark == answer.tiles[spot] } by {
-    prove every tile in sheet.options(spot) { tile == answer.tiles[spot] }
-    prove sheet.options(spot).count(other => other == answer.tiles[spot]) == 1
-    prove sheet.options(spot).size == 1
     prove not Reason.last_option.gives_a_step(answer, sheet, spot)
   }
 }

@@ -11,6 +11,9 @@ pub type Rule = alone | joins(Spot) | yields_to(Spot)
 
 pub type Reason = last_option | silences | beat(line: Line, beat: Beat, rule: Rule)
 
+// The kinds of reason, in the order in which they're tried.
+type Kind = last_option | silences | beat
+
 // `left` is those of the tile's options that the reason permits.
 pub data Step { spot: Spot, reason: Reason, left: List<Tile> }
 
@@ -30,11 +33,11 @@ pub fn Reason.holds(self, answer: Attic, sheet: Sheet, spot: Spot) -> Bool {
   }
 }
 
-pub fn could_drip(sheet: Sheet, spot: Spot, beat: Beat) -> Bool {
+fn could_drip(sheet: Sheet, spot: Spot, beat: Beat) -> Bool {
   Chance.among(sheet.options(spot), beat) != :cannot_drip
 }
 
-pub fn must_drip(sheet: Sheet, spot: Spot, beat: Beat) -> Bool {
+fn must_drip(sheet: Sheet, spot: Spot, beat: Beat) -> Bool {
   Chance.among(sheet.options(spot), beat) == :must_drip
 }
 
@@ -174,8 +177,6 @@ pub fn next(answer: Attic, sheet: Sheet) -> Step? {
   none
 }
 
-type Kind = last_option | silences | beat
-
 fn steps_of(kind: Kind, answer: Attic, sheet: Sheet) -> List<Step> {
   claim every step in result { step.is_true_of(answer, sheet) }
   claim every step in result { step.reason.gives_a_step(answer, sheet, step.spot) }
@@ -189,14 +190,6 @@ fn steps_of(kind: Kind, answer: Attic, sheet: Sheet) -> List<Step> {
 
   var steps = List<Step>()
   for spot in 0..answer.tiles.size {
-    invariant if steps.is_empty() {
-      every earlier in 0..spot {
-        every reason: Reason {
-          reason.kind() != kind or not reason.gives_a_step(answer, sheet, earlier)
-        }
-      }
-    }
-
     reasons = reasons_to_try(kind, answer.grid, spot)
     spec had_none = steps.is_empty()
     for at, reason in reasons {
@@ -250,9 +243,7 @@ fn reasons_along(grid: Grid, line: Line) -> List<Reason> {
       earlier >= beat or every rule in rules { reasons.has(:beat(line, earlier, rule)) }
     }
 
-    more = rules.map(rule => Reason.beat(line, beat, rule))
-    prove every rule in rules { more.has(:beat(line, beat, rule)) }
-    reasons.extend(more)
+    reasons.extend(rules.map(rule => Reason.beat(line, beat, rule)))
   }
 
   reasons
