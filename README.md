@@ -65,6 +65,7 @@ And these are the other rules:
 
 ## Limits
 
+- On a phone, a hint is below the choices, so showing it can scroll the top tiles out of view.
 - The playhead doesn't allow for the delay of wireless headphones, which could be most of a brisk beat.
 - A browser that's killed may lose its last minute of work.
 - A very slow device may play late.
@@ -81,7 +82,11 @@ And these are the other rules:
 | The metronome marks beat 1, and can't be taken for a drip. | When it's on, a pan and **Yours** are given a knock on beat 1 and a tick on the others. When it's off, they have only drips (`sound`, `track`). | That the knock is over an octave below either drip, and faint on a speaker with no bass, and that the tick is fainter still. |
 | No puzzle depends on finer differences in loudness. | No other attic of its size has the same clues as a puzzle's answer, and a guess wins exactly when it is that answer (`puzzle`, `solver`). The guess is the player's marks, with the other tiles dry (`sheet`). | That a plink and a splash differ in pitch, with about the same energy. |
 | The solved attic is the piece. | It has eight bars of the answer's notes (`track`). Every note is a real drip, and no drip is struck twice. If there's a leak, no bar is silent. A pan that has joined plays all of its drips to the end, and by the third bar all have joined (`piece`). | The order in which the pans join, the pitches, the tuning and the playing, and that ten pans at once don't clip. |
-| A hint says nothing false. | It points out a mistake exactly when there's a wrong mark or a ruled-out answer, and at such a tile. Any other hint is about an unmarked tile. Its options are just those that the silences leave, and its reasons are true of that tile and leave only the answer (`hint`). | Putting that into words, including the count of options and what a reason says of the line's other tiles. That there's always a hint until the attic is solved. |
+| A tile must, may or can't drip. | Its options are its mark, or else all that isn't crossed off, each once (`sheet`). Must, may and can't mean all, only some and none of them (`chance`). | The dial, its count and what a screen reader gets. |
+| Use silences keeps the answer, and gives nothing away. | On an unmarked tile of an unsolved attic, it crosses off just the rhythms that break a silence. With the strips on, that's never the answer. With them off, only the jots say what's silent. It changes no mark, no jot and no other tile, and restores nothing (`silences`). | That the button and S do that to the selected tile, by the Written strips switch. Looking up a beat's jot. |
+| A hint says nothing false. | It points out a mistake exactly when there's a wrong mark or a ruled-out answer, and at such a tile. Any other hint is about an unmarked tile, and its reason is true of its beat and of the other tiles' options. What it leaves is just the options that its reason permits, each once, and the answer is one of them. All that stays so for as long as a hint stands (`hint`, `step`). | Putting that into words, and the highlights. Which step is chosen, against a plain model. That a hint stays while it's worked through, and doesn't come back. |
+| A hint skips no step. | Take any attic that fits the marks, the crossings and just the clues that a hint names. Its tile is one of those that the hint leaves (`step`, `hint`). | That the words name those clues. |
+| Hints alone solve the attic. | Whatever the notes, a puzzle that isn't solved has a hint. Carrying one out gives its tile the right mark, or else takes away some of its wrong options, and changes no other tile (`hint`, `no_dead_end`). | That the buttons ask for a hint and carry it out, and that a whole run of them ends. |
 | Writing one note doesn't lose another. | Marking or ruling out a rhythm changes only that tile's mark and that rhythm's crossing. Marking by a number key changes only the mark, Erase only its tile, and a jot only its beat (`sheet`). | Which rhythm a number key picks, what a jot becomes, and that each control makes the right edit. That an edit or an Undo keeps what another tab has saved. |
 | Ruling out never gives a mark. | Crossing off a spacing crosses off just its rhythms, or restores them if all were crossed off. Like crossing off dry, it changes no other tile, gives no mark, and takes one off only if that's crossed off (`sheet`). | That D and the numbers make those edits while Rule out is on, to the selected tile. |
 | One attic's saved work can't change another's. | Writing an attic's work touches only its own two records and the texts that are kept aside. Whatever those hold, every other attic's sheet and lamp read the same (`saves`). | That an edit is saved under the open attic, and reads back. That damage in the old shared record keeps to its attic, and that unreadable text is kept. The notices. |
@@ -97,7 +102,7 @@ The page tests listen through a fake speaker. The scripts in test/ listen to the
 
 It's in site/src, with each file's tests and styles beside it.
 
-- **Rules:** `rhythm`, `grid`, `attic`, `solver`, `puzzle`, `hint`, `sheet` and `old_save`.
+- **Rules:** `rhythm`, `grid`, `attic`, `solver`, `puzzle`, `sheet`, `chance`, `silences`, `step`, `hint` and `old_save`. `no_dead_end` has only proofs.
 - **Puzzles:** `tour`, `weather` and `level`. Links and saved work name a fresh attic by its seed, so a seed has to go on giving the same attic.
 - **Sound:** `track`, `sound` and `piece` choose it, `synth` works out its samples, and `speaker` plays them.
 - **State:** `address`, `game`, `saves`, `player`, `preferences` and `keys`. The rest are views, starting from `app`.

@@ -54,8 +54,7 @@ pub fn find(answer: Attic, sheet: Sheet) -> Hint? {
   Hint.step(found)
 }
 
-// What to show of an earlier hint, now that the notes may have changed. It's none if that should
-// go.
+// What to show of an earlier hint now that the notes may have changed, or none if it should go.
 pub fn Hint.as_it_stands(self, answer: Attic, sheet: Sheet) -> Hint? {
   claim if result is some(standing) { standing.spot() == @spot() }
   claim if result is some(:mistake(spot)) { is_mistaken(answer, sheet, spot) }
