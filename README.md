@@ -4,6 +4,7 @@ A listening puzzle. Rain is coming through a grid of ceiling tiles, and each row
 
 - **Attics** has a tour of twelve, endless fresh ones in four strengths of weather, and one for each day. The page's address names the attic, so it can be shared.
 - **Yours** plays what your marks would sound like. A pan gets a green check when the two agree, though the marks may still be on the wrong tiles. A tile with no mark counts as dry.
+- Turn on **Take out my leaks**, and Yours gives way to **Others**, which is the pan without the leaks that you've marked.
 - Turn off **Written strips** to play by ear, and tap the blank beats to jot down what you hear.
 - **Rule out**, or a right click, crosses off a rhythm, and **Use silences** crosses off all that a tile's silences forbid. **Hint** points out a mistake or explains one step.
 - **How to play** lists the keys. With Rule out off, a number key skips the rhythms that you've ruled out, and only the arrows, Undo and Redo repeat when held.
@@ -42,6 +43,22 @@ And these are the other rules:
 - **A hint's button** fills in the tile if one option is left, and otherwise crosses off the rest. Either is one step for Undo, and changes only that tile.
 - **A hint stays while it's worked through by hand,** keeps what's left up to date, and goes for good once it's carried out. One that leaves a single option is carried out by marking it.
 - **A hint also goes for good once it no longer follows:** its reason has stopped holding, it would now leave an option that it didn't at first, or its tile has been marked or has had its answer crossed off.
+
+## Taking out your leaks
+
+These must always hold:
+
+- Whatever Others writes is what it plays, beat for beat.
+- The switch changes none of your work, and no pan's own sound.
+
+And these are the other rules:
+
+- **Take out my leaks** is off at first, and is kept between visits. While it's on, each Yours strip gives way to Others.
+- **On each beat, every marked leak of the line that drips then takes one drip away,** whether it's right or wrong. Crossings and jots take nothing away. What remains is silent, single or crowded, and sounds as any pan does. Others follows the marks even while it plays.
+- **Others goes by the real number of drips.** Taking one from a crowded beat leaves it single if there were two, and crowded if there were more. So it can tell you more than the clues do, though no puzzle or hint needs it.
+- **A beat with more drips marked than there are** is silent, and flagged "too many". That includes three marked where there are two, which Yours doesn't flag, since both are crowded.
+- **With Written strips off,** Others still plays, but its beats are blank, have no flags and can't be tapped.
+- **Turning the switch stops Yours or Others,** even if it's turned in another tab. Anything else plays on. It's no step for Undo.
 
 ## Your work and the keys
 
