@@ -38,11 +38,13 @@ pub fn Attic.pulse(self, line: Line, beat: Beat) -> Pulse {
   claim (result == :single) == (@drip_count(line, beat) == 1)
   claim (result == :crowded) == (@drip_count(line, beat) >= 2)
 
-  match @drip_count(line, beat) {
-    0 => :silent
-    1 => :single
-    else => :crowded
-  }
+  pulse_of(@drip_count(line, beat))
+}
+
+table pulse_of(drips: Size) -> Pulse {
+  0    => :silent
+  1    => :single
+  else => :crowded
 }
 
 // A beat sounds if one of the line's tiles drips then, and is crowded if two different ones do.
@@ -66,6 +68,32 @@ pub fn Attic.strip(self, line: Line) -> Strip {
   claim every beat in 0..loop_beats { result[beat] == @pulse(line, beat) }
 
   List.filled_by(loop_beats, beat => @pulse(line, beat))
+}
+
+// Whether a guess has more drips on a beat than there are to take away.
+pub fn Attic.has_too_many(self, answer: Attic, line: Line, beat: Beat) -> Bool {
+  claim result == (@drip_count(line, beat) > answer.drip_count(line, beat))
+
+  @drip_count(line, beat) > answer.drip_count(line, beat)
+}
+
+// What remains of a beat once each of the guess's drips has taken one away. The pulses can't tell
+// that, since a crowded beat less one drip may be single or still crowded.
+pub fn Attic.pulse_without(self, guess: Attic, line: Line, beat: Beat) -> Pulse {
+  spec remaining = @drip_count(line, beat) - guess.drip_count(line, beat)
+  claim (result == :silent) == (remaining <= 0)
+  claim (result == :single) == (remaining == 1)
+  claim (result == :crowded) == (remaining >= 2)
+
+  if guess.has_too_many(self, line, beat) { return :silent }
+  pulse_of(@drip_count(line, beat) - guess.drip_count(line, beat))
+}
+
+// A line's "others". Both its sound and its written strip are made from this.
+pub fn Attic.strip_without(self, guess: Attic, line: Line) -> Strip {
+  claim every beat in 0..loop_beats { result[beat] == @pulse_without(guess, line, beat) }
+
+  List.filled_by(loop_beats, beat => @pulse_without(guess, line, beat))
 }
 
 // Whether no pan can tell the two attics apart.

@@ -1,4 +1,4 @@
-import ./samples { attic_from, attic_of, written }
+import ./samples { attic_from, attic_of, symbol, written }
 
 test "each row and column mixes its own leaks" {
   attic = attic_of("2@1 3@1 - / 4@2 - 6@6")
@@ -36,6 +36,59 @@ test "strips match dropping each drip into its two pans" (grid: Grid, tiles: [Ti
   for i, line in grid.lines() {
     expect written(attic.strip(line))
       == pans[i].map(drips => [".", "o", "X", "X", "X"][drips]).join("")
+  }
+}
+
+// Writes what remains of a line, with "!" for a silent beat that has too many.
+fn remains(answer: Attic, guess: Attic, line: Line) -> Text {
+  var marks = ""
+  for beat, pulse in answer.strip_without(guess, line) {
+    is_flagged = guess.has_too_many(answer, line, beat)
+    expect pulse == :silent or not is_flagged
+    marks.add(if is_flagged { "!" } else { symbol(pulse) })
+  }
+
+  marks
+}
+
+test "each marked leak takes away one of a crowded beat's real drips" {
+  (marked, expected) = each(
+    ("- - - -", "X..o..X..o.."),
+    ("6@1 - - -", "X..o..X..o.."),
+    ("6@1 6@1 - -", "o..o..o..o.."),
+    ("6@1 6@1 3@1 -", "............"),
+    ("- 3@1 6@1 6@1", "............"),
+    ("6@1 6@1 3@1 4@1", "!...!...!..."),
+  )
+
+  answer = attic_of("6@1 6@1 3@1 - / - - - 2@1")
+  expect remains(answer, attic_of("{marked} / 2@1 - - -"), :row(0)) == expected
+}
+
+test "what remains matches lifting each marked drip out of the pan" (
+  grid: Grid,
+  tiles: [Tile; 16],
+  marks: [Tile; 16],
+) {
+  for i, line in grid.lines() {
+    var expected = ""
+    for beat in 0..12 {
+      var pan = List<Int>(), marked = List<Int>()
+      for spot in 0..grid.tile_count() {
+        if i != spot / grid.columns and i != grid.rows + spot % grid.columns { continue }
+        if tiles[spot].drips_on(beat) { pan.push(spot) }
+        if marks[spot].drips_on(beat) { marked.push(spot) }
+      }
+
+      var ran_out = false
+      for _ in marked {
+        if pan.pop() is none { ran_out = true }
+      }
+
+      expected.add(if ran_out { "!" } else { [".", "o", "X", "X", "X"][pan.size] })
+    }
+
+    expect remains(attic_from(grid, tiles), attic_from(grid, marks), line) == expected
   }
 }
 
