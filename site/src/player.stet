@@ -15,7 +15,11 @@ pub var has_no_sound = false
 // How many beats of the track came before the one that's being heard.
 pub var step: Size? = none
 
-pub live line: Line? = if @playing is some(:clue(heard) | :guess(heard)) { heard } else { none }
+pub live line: Line? = if @playing is some(:clue(heard) | :guess(heard) | :others(heard)) {
+  heard
+} else {
+  none
+}
 
 pub live bar: Bar? = if @playing == :piece and @step is some(at) {
   Bar.of(at / loop_beats)

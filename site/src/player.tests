@@ -42,16 +42,18 @@ test "the metronome knocks on beat 1, and can be turned off in the middle of a l
   expect beats_played() == [[Sound.knock], [Sound.tick], []]
 }
 
-test "a pan and yours both knock on beat 1 of each loop, unless the metronome is off" {
+test "a pan, yours and others all knock on beat 1 of each loop, unless the metronome is off" {
   control = each(
     "Play row A",
     "Listen to column 1",
     "Listen to yours for row A",
     "Listen to yours for column 1",
+    "Listen to others for row A",
   )
   (has_metronome, one_loop) = each((true, "K-----------"), (false, ""))
   tab = open_tab("/?attic=4")
   mark(tab, "A1", "2@2")
+  if control.contains("others") { tab.click("Take out my leaks") }
   if not has_metronome { tab.click("Metronome") }
   tab.click(control)
   wait(360ms * 23 + 200ms)

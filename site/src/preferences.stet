@@ -10,7 +10,12 @@ pub table Tempo | title: Str | beat_length: Duration {
 
 Tempo is Json
 
-data Preferences { shows_strips: Bool = true, has_metronome: Bool = true, tempo: Tempo = :steady }
+data Preferences {
+  shows_strips: Bool = true,
+  has_metronome: Bool = true,
+  tempo: Tempo = :steady,
+  takes_out_leaks: Bool = false,
+}
 
 Preferences is Json
 
@@ -19,6 +24,7 @@ live saved = storage.slot("preferences", Preferences {})
 pub live shows_strips = @saved.value.shows_strips
 pub live has_metronome = @saved.value.has_metronome
 pub live tempo = @saved.value.tempo
+pub live takes_out_leaks = @saved.value.takes_out_leaks
 
 pub view Controls() {
   <div class="controls">
@@ -39,6 +45,15 @@ pub view Controls() {
         on.change={@saved.change(it => it.has_metronome = checked)}
       />
       "Metronome"
+    </label>
+    <label>
+      <input
+        type="checkbox"
+        role="switch"
+        checked={@takes_out_leaks}
+        on.change={@saved.change(it => it.takes_out_leaks = checked)}
+      />
+      "Take out my leaks"
     </label>
     <div class="segmented" role="group" aria-label="Tempo">
       for choice in Tempo.all {

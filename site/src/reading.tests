@@ -53,6 +53,18 @@ pub fn strip(tab: BrowserTab, id: Str) -> Text {
   twelve_marks(tab, (beat, name) => "#{id} > :nth-child({beat + 1}) .{name}")
 }
 
+// A line's Others strip, in which a silent beat that's flagged is "!".
+pub fn others(tab: BrowserTab, label: Str) -> Text {
+  var marks = ""
+  for at, sign in strip(tab, "others-{label}").bytes {
+    is_flagged = tab.count(css("#others-{label} > .extra:nth-child({at + 2})")) > 0
+    expect sign == '.' or not is_flagged
+    marks.push(if is_flagged { '!' } else { sign })
+  }
+
+  marks
+}
+
 // A blank beat is "_".
 fn twelve_marks(tab: BrowserTab, selector: fn(Int, Str) -> Text) -> Text {
   var marks = ""

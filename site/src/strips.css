@@ -1,5 +1,5 @@
 .strip { display: grid; grid-template-columns: 5.9rem repeat(12, minmax(0, 1fr)) }
-.guess { margin-bottom: 0.4rem }
+.guess, .others { margin-bottom: 0.4rem }
 
 .numbers { color: var(--faint-ink); font-size: 0.72rem; text-align: center }
 .numbers span { border-radius: 6px 6px 0 0 }
@@ -39,8 +39,8 @@
 .clue .cell:nth-child(2) { border-top-left-radius: 7px }
 .clue .cell:last-child { border-top-right-radius: 7px }
 .clue .tried { background: #2a6585 }
-.guess .cell { border-bottom: 1px solid var(--rule) }
-.cell.extra { --single: white; --crowded: white; background: #c2372a }
+:is(.guess, .others) .cell { border-bottom: 1px solid var(--rule) }
+.cell.extra { --single: white; --crowded: white; color: white; background: #c2372a }
 .cell.now { box-shadow: inset 0 0 0 2px #f0a534 }
 .hinted { position: relative }
 .hinted::after { content: ""; position: absolute; inset: -3px -2px; border: 3px solid var(--hinted); border-radius: 7px }
@@ -64,8 +64,8 @@
 
 /* On a phone, the strips are shorter, to share the screen with the tiles. */
 @media (max-width: 34rem) {
-  .guess { margin-bottom: 0.2rem }
-  .guess .play { min-height: 1.5rem }
+  .guess, .others { margin-bottom: 0.2rem }
+  :is(.guess, .others) .play { min-height: 1.5rem }
   .cell :global(svg) { max-height: 1.4rem }
   .legend { column-gap: 0.3rem; font-size: 0.7rem }
   .legend span { gap: 0 }
@@ -75,7 +75,7 @@
 @media (max-width: 23rem) {
   .strip { grid-template-columns: 2.9rem repeat(12, minmax(0, 1fr)) }
   .play { gap: 1px; margin-right: 0; padding-left: 1px }
-  .guess .play { font-size: 0.7rem }
+  :is(.guess, .others) .play { font-size: 0.7rem }
   .legend em { width: 100% }
   .direction { display: none }
 }

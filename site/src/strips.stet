@@ -1,4 +1,5 @@
-// The strips of the selected tile's row and column, each above what the player's marks would play.
+// The strips of the selected tile's row and column, each above what the player's marks would play,
+// or else what they leave of it.
 import icons { Icon }
 import ./attic { Pulse }
 import ./chooser
@@ -21,7 +22,11 @@ pub view Strips() {
     </div>
     for i, line in game.selected_lines key i {
       <ClueStrip line={line}/>
-      <GuessStrip line={line}/>
+      if preferences.takes_out_leaks {
+        <OthersStrip line={line}/>
+      } else {
+        <GuessStrip line={line}/>
+      }
     }
     <Legend/>
   </div>
@@ -66,6 +71,24 @@ view GuessStrip(line: Line) {
         track={:guess(line)}
         beat={beat}
         pulse={pulse}
+        is_extra={is_extra and preferences.shows_strips}
+      />
+    }
+  </div>
+}
+
+// It gives the clue away, so someone who plays by ear sees none of it.
+view OthersStrip(line: Line) {
+  <div class="strip others" id="others-{line.label()}">
+    <PlayButton track={:others(line)} label="Listen to others for {line.describe()}">
+      "others"
+    </PlayButton>
+    for beat, pulse in game.puzzle.answer.strip_without(game.guess, line) key beat {
+      is_extra = game.guess.has_too_many(game.puzzle.answer, line, beat)
+      <Cell
+        track={:others(line)}
+        beat={beat}
+        pulse={if preferences.shows_strips { some(pulse) } else { none }}
         is_extra={is_extra and preferences.shows_strips}
       />
     }

@@ -6,7 +6,7 @@ import ./puzzle { Puzzle }
 import ./rhythm { loop_beats }
 import ./sound { Sound, clue_sounds }
 
-pub type Track = clue(Line) | guess(Line) | piece
+pub type Track = clue(Line) | guess(Line) | others(Line) | piece
 
 // `position` is how many beats came before this one. A pan loops for ever, but there's nothing
 // after the piece's last bar.
@@ -29,6 +29,12 @@ pub fn Track.sounds_at(
     result == clue_sounds(guess.strip(line)[beat_in_bar], beat_in_bar, has_metronome)
   }
 
+  // "Others" plays the strip that's left when the guess is taken out of the answer.
+  claim if self is :others(line) {
+    remaining = puzzle.answer.strip_without(guess, line)
+    result == clue_sounds(remaining[beat_in_bar], beat_in_bar, has_metronome)
+  }
+
   // The piece lasts eight bars, and strikes a tuned pan for each of the answer's notes.
   claim if self == :piece { (result is none) == (bar >= 8) }
   claim if self == :piece and bar < 8 and puzzle.is_solved_by(guess) {
@@ -39,6 +45,9 @@ pub fn Track.sounds_at(
   match self {
     :clue(line) => clue_sounds(puzzle.answer.strip(line)[beat], beat, has_metronome)
     :guess(line) => clue_sounds(guess.strip(line)[beat], beat, has_metronome)
+    :others(line) => {
+      clue_sounds(puzzle.answer.strip_without(guess, line)[beat], beat, has_metronome)
+    }
     :piece => tuned_sounds(guess, position)
   }
 }

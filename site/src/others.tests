@@ -1,0 +1,130 @@
+// The Take out my leaks switch, and the Others strips that it shows.
+import test_tabs { BrowserTab, css, open_blank_tab, open_tab, wait }
+import ./listening { FakeSpeaker, beats_played, drip_in, listen }
+import ./reading { cross_off, mark, matched_pans, others, ring, strip }
+import ./speaker { Speaker }
+
+with test_tabs, Speaker = FakeSpeaker {}
+
+const switch = "Take out my leaks"
+
+fn open_with_others(address: Str) -> BrowserTab {
+  tab = open_tab(address)
+  tab.click(switch)
+  tab
+}
+
+// The third attic's answer is "4@3 2@2 / - 6@5".
+test "others takes the place of yours, and is the pan without the marked leaks" {
+  tab = open_tab("/?attic=3")
+  expect not tab.is_checked(switch)
+  expect tab.texts(css(".play")) == ["row A", "yours", "column 1", "yours"]
+  tab.click(switch)
+  expect tab.texts(css(".play")) == ["row A", "others", "column 1", "others"]
+  expect others(tab, "A") == ".ooo.ooo.ooo" and others(tab, "1") == "..o...o...o."
+  mark(tab, "A1", "4@3")
+  expect others(tab, "A") == ".o.o.o.o.o.o" and others(tab, "1") == "............"
+  expect listen(tab, "Listen to others for row A") == ".o.o.o.o.o.o"
+  expect listen(tab, "Listen to others for column 1") == "............"
+  expect listen(tab, "Play row A") == ".ooo.ooo.ooo"
+  expect ring(tab, "A") == ".ooo.ooo.ooo" and strip(tab, "clue-A") == ".ooo.ooo.ooo"
+  expect matched_pans(tab) == "1"
+}
+
+test "a wrong mark takes drips away too, and each one too many is silent and flagged" {
+  tab = open_with_others("/?attic=3")
+  mark(tab, "A1", "3@1")
+  expect others(tab, "A") == "!oo..o.o..oo" and others(tab, "1") == "!.o!.....!o."
+  expect tab.name_of(css("#others-A .cell:nth-child(2)")) == "Beat 1: silent, too many"
+  expect listen(tab, "Listen to others for row A") == ".oo..o.o..oo"
+  expect listen(tab, "Listen to others for column 1") == "..o.......o."
+  tab.click("Hint")
+  expect tab.is_visible("Listen again: A1 isn't every 3 from beat 1.")
+}
+
+test "a crowded beat stays a splash until one of its own drips is taken out" {
+  tab = open_with_others("/?attic=4")
+  expect others(tab, "A") == "X..oo.o.oo.."
+  mark(tab, "A1", "6@4")
+  expect others(tab, "A") == "X...o.o.o..." and others(tab, "1") == "o.....o....."
+  expect listen(tab, "Listen to others for row A") == "X...o.o.o..."
+  tab.press("escape")
+  mark(tab, "A1", "3@1")
+  expect others(tab, "A") == "o...o...o..."
+  expect listen(tab, "Listen to others for row A") == "o...o...o..."
+}
+
+// Cloudburst's row C is "2@2 2@1 3@3 6@2", so it has two drips on beats 2, 3, 6, 8, 9 and 12.
+test "three drips that are marked where there are two are flagged, though both are crowded" {
+  tab = open_with_others("/?attic=12")
+  for name in ["C1", "C2", "C3"] { mark(tab, name, "6@2") }
+  expect others(tab, "C") == "o!XooXo!XooX"
+  expect listen(tab, "Listen to others for row C") == "o.XooXo.XooX"
+}
+
+test "crossings take nothing out, and marks do so even while it plays" {
+  tab = open_with_others("/?attic=5")
+  tab.click(css("#tile-B1"))
+  cross_off(tab, "- 2@1 2@2 3@1 3@2 3@3 4@1 4@3 4@4 6@1 6@2 6@3 6@4 6@5 6@6")
+  expect tab.texts(css("#tile-B1 .left")) == ["1 left"] and others(tab, "B") == "ooo.ooo.ooo."
+  tab.click("Listen to others for row B")
+  wait(360ms * 10 + 200ms)
+  mark(tab, "B1", "4@2")
+  expect others(tab, "B") == "o.o.o.o.o.o."
+  wait(360ms * 12)
+  tab.click("Undo")
+  wait(360ms * 13)
+  expect beats_played().map(sounds => drip_in(sounds)).join("")
+    == "ooo.ooo.ooo." + "o.o.o.o.o.o." + "ooo.ooo.ooo."
+}
+
+test "it has the tempo, the only playhead, and its line's tiles lit" {
+  tab = open_with_others("/?attic=5")
+  tab.click("Slow")
+  tab.click("Listen to others for column 1")
+  wait(520ms * 5 + 200ms)
+  expect Speaker.play.calls.map(call => call.args.length_ms) == List.filled(6, 520)
+  expect tab.name_of(css("#others-1 .now")) == "Beat 6: single"
+  expect tab.count(css(".now, .playhead")) == 1
+  expect tab.texts(css(".sounding .name")) == ["A1", "B1"]
+}
+
+test "with the strips off, others plays, but is blank and takes no jots" {
+  tab = open_with_others("/?attic=6")
+  tab.click("Written strips")
+  mark(tab, "B2", "6@2")
+  tab.click("Your note for beat 5 of row B: blank")
+  work = tab.stored(:local, "sheet/6")
+  for label in ["B", "2"] {
+    tab.click(css("#others-{label} > :nth-child(6)"))
+    expect others(tab, label) == "____________"
+  }
+
+  expect work is not none and tab.stored(:local, "sheet/6") == work
+  expect listen(tab, "Listen to others for row B") == "....o.....o."
+  expect listen(tab, "Listen to others for column 2") == "..o...o...o."
+  tab.click("Written strips")
+  expect others(tab, "B") == "....o.....o." and others(tab, "2") == "..o...o...o."
+}
+
+test "with the strips off, nothing is flagged, even to a screen reader" {
+  tab = open_with_others("/?attic=3")
+  mark(tab, "A1", "3@1")
+  tab.click("Written strips")
+  expect others(tab, "A") == "____________"
+  expect tab.name_of(css("#others-A .cell:nth-child(2)")) == "Beat 1: blank"
+}
+
+test "the switch starts off beside what an earlier page saved, and is kept" {
+  tab = open_blank_tab()
+  tab.store(:local, "preferences", `{"shows_strips":true,"has_metronome":false,"tempo":"slow"}`)
+  tab.visit("/?attic=3")
+  expect not tab.is_checked("Metronome") and tab.attribute("Slow", "aria-pressed") == "true"
+  expect not tab.is_checked(switch)
+  tab.click(switch)
+  tab.reload()
+  tab.click("Attics")
+  tab.click("5. The Box Room")
+  expect tab.is_checked(switch) and others(tab, "A") == "o.oo..o.oo.."
+  expect not tab.is_checked("Metronome") and tab.attribute("Slow", "aria-pressed") == "true"
+}
