@@ -1,7 +1,8 @@
 // The Take out my leaks switch, and the Others strips that it shows.
 import test_tabs { BrowserTab, css, open_blank_tab, open_tab, wait }
 import ./listening { FakeSpeaker, beats_played, drip_in, listen }
-import ./reading { cross_off, mark, matched_pans, others, ring, strip }
+import ./reading { cross_off, mark, marks, matched_pans, others, ring, solve, strip }
+import ./samples { attic_of }
 import ./speaker { Speaker }
 
 with test_tabs, Speaker = FakeSpeaker {}
@@ -127,4 +128,61 @@ test "the switch starts off beside what an earlier page saved, and is kept" {
   tab.click("5. The Box Room")
   expect tab.is_checked(switch) and others(tab, "A") == "o.oo..o.oo.."
   expect not tab.is_checked("Metronome") and tab.attribute("Slow", "aria-pressed") == "true"
+}
+
+test "turning the switch stops yours or others, in this tab or from another" {
+  tab = open_tab("/?attic=3")
+  turner = if each(false, true) { open_tab("/?attic=5") } else { tab }
+  for count, name in ["yours", "others"] {
+    tab.click("Listen to {name} for row A")
+    wait(500ms)
+    turner.click(switch)
+    wait(5s)
+    expect beats_played().size == 2 * (count + 1)
+    expect tab.count(css(".now, .sounding, .play[aria-pressed=true]")) == 0
+  }
+}
+
+test "a pan plays on unchanged as the switch is turned, which is no step for Undo" {
+  tab = open_tab("/?attic=3")
+  tab.click("Play row A")
+  wait(200ms)
+  for _ in 0..2 {
+    tab.click(switch)
+    expect tab.is_disabled("Undo") and tab.stored(:local, "sheet/3") is none
+    wait(360ms * 7)
+  }
+
+  expect beats_played().map(sounds => drip_in(sounds)).join("") == ".ooo.ooo.ooo.oo"
+}
+
+test "the piece takes over from others, and plays on as the switch is turned" {
+  tab = open_with_others("/?attic=3")
+  tab.click("Listen to others for row A")
+  solve(tab, attic_of("4@3 2@2 / - 6@5"))
+  for bar in [2, 3] {
+    tab.click(switch)
+    wait(190ms * 13)
+    expect tab.is_visible("Bar {bar} of 8")
+  }
+}
+
+test "the switch leaves the work, a hint and the history as they were" {
+  tab = open_tab("/?attic=3")
+  mark(tab, "A1", "3@1")
+  mark(tab, "B1", "-")
+  tab.click("Undo")
+  tab.click("Hint")
+  work = tab.stored(:local, "sheet/3")
+  for _ in 0..2 {
+    tab.click(switch)
+    expect work is not none and tab.stored(:local, "sheet/3") == work
+    expect tab.is_visible("Listen again: A1 isn't every 3 from beat 1.")
+  }
+
+  tab.click(switch)
+  tab.click("Redo")
+  expect marks(tab) == ["every 3 from beat 1", "unknown", "dry", "unknown"]
+  for _ in 0..2 { tab.click("Undo") }
+  expect marks(tab)[0] == "unknown" and tab.is_disabled("Undo") and tab.is_checked(switch)
 }

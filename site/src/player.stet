@@ -94,6 +94,17 @@ task stop_when_unsolved {
   stop()
 }
 
+// This follows the preference and not the switch, since another tab may turn it.
+task stop_when_its_strip_gives_way {
+  run while match @playing {
+    some(:guess(_)) => preferences.takes_out_leaks
+    some(:others(_)) => not preferences.takes_out_leaks
+    else => false
+  }
+
+  stop()
+}
+
 task stop_on_leaving {
   restart on game.level
 
