@@ -73,6 +73,7 @@ test "after one scroll, a phone shows every tile, both clue strips and every cho
   set_time_limit(120s)
   tab = open_on_phone("/?attic=12", 390, 664)
   if each(false, true) { tab.click("Written strips") }
+  if each(false, true) { tab.click("Take out my leaks") }
   tab.scroll_by(css("html"), 0.0, tab.bounding_box(css("#tile-A1")).y - 4.0)
   top = tab.bounding_box(css("#tile-A1")).y
   targets = [
@@ -94,10 +95,11 @@ test "after one scroll, a phone shows every tile, both clue strips and every cho
   expect not tab.overflows_horizontally(css("html, .paper"))
 }
 
-test "a narrow phone has room for a hint, and for a finger on each jot" {
+test "a narrow phone has room for a hint, for each label, and for a finger on each jot" {
   set_time_limit(120s)
   tab = open_on_phone("/?attic=12", 320, 568)
   tab.click("Written strips")
+  if each(false, true) { tab.click("Take out my leaks") }
   tab.click("Hint")
   for width in [320, 369, 390] {
     tab.resize(width, 568)

@@ -76,6 +76,7 @@
   .strip { grid-template-columns: 2.9rem repeat(12, minmax(0, 1fr)) }
   .play { gap: 1px; margin-right: 0; padding-left: 1px }
   :is(.guess, .others) .play { font-size: 0.7rem }
+  .others .play :global(svg) { width: 0.55rem }
   .legend em { width: 100% }
   .direction { display: none }
 }
