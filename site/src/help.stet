@@ -39,6 +39,12 @@ pub view Help(on.close) {
       "top. A pan gets a green check when your marks sound just like it. Check them all, and the attic "
       "plays its own piece of music. You needn't mark the dry tiles, and you never need to guess."
     </p>
+    <p>
+      "Once you've found a leak, turn on " <b>"Take out my leaks"</b> " to hear past it. "
+      <b>"Yours"</b> ", which plays your marks, gives way to " <b>"Others"</b> ", which plays the "
+      "pan without them. Each marked leak takes one drip away on its beats, right or wrong. Where "
+      "you've marked more drips than there are, the beat is silent, and red for too many."
+    </p>
     <h3>"One step at a time"</h3>
     <p>
       "A tile's options are its mark, or else whatever you haven't crossed off with "
@@ -64,7 +70,8 @@ pub view Help(on.close) {
     <p>
       "For a real test, turn off " <b>"Written strips"</b> " and play by ear. Each beat starts "
       "blank, and tapping it jots silent, single, crowded and blank again. Use silences then goes "
-      "only by the beats that you've jotted as silent, right or wrong. Hints ignore your jots."
+      "only by the beats that you've jotted as silent, right or wrong. Hints ignore your jots. "
+      "Others still plays, but stays blank."
     </p>
     <details>
       <summary>"Keyboard"</summary>

@@ -186,3 +186,9 @@ test "the switch leaves the work, a hint and the history as they were" {
   for _ in 0..2 { tab.click("Undo") }
   expect marks(tab)[0] == "unknown" and tab.is_disabled("Undo") and tab.is_checked(switch)
 }
+
+test "How to play explains the switch" {
+  tab = open_tab("/")
+  tab.click("How to play")
+  expect tab.has_text(css("dialog"), "turn on Take out my leaks to hear past it")
+}
