@@ -2,7 +2,7 @@
 // Listens to what the built page really puts out. The tests in site/src use a fake speaker.
 import assert from "node:assert/strict"
 import { test } from "node:test"
-import { audible, firstTempest, fourthAttic, marking, metronome, record, strip } from "./support/recording.mjs"
+import { audible, firstTempest, fourthAttic, marking, metronome, record, strip, takeOutMyLeaks } from "./support/recording.mjs"
 
 const rowA = "X..oo.o.oo.."
 
@@ -30,6 +30,16 @@ test("without the metronome a silent beat is silent, and so is a pan that's stop
   assert.equal(strip(beats), rowA)
   assert.deepEqual(beats.map(beat => beat.peak() < 0.001), [...rowA].map(mark => mark === "."))
   assert.ok(wave.part(12 * 360).peak() < 0.001)
+})
+
+// This row is "4@4 4@1 4@1 4@2", so the marks leave nothing of beat 1, and are too many on beat 7.
+test("others plays what the marks leave of a pan, until the switch is turned", async () => {
+  const start = [metronome, takeOutMyLeaks, ...marking("- / - / - 4@1 6@1"), "#others-C .play"]
+  const wave = await record("/?attic=tempest-0", [...start, 12 * 360 + 200, takeOutMyLeaks, 3000])
+
+  // The beats are counted from the first sound, which is beat 2.
+  assert.equal(strip(wave.beats(11, 360)), "o.ooo.ooo.o")
+  assert.ok(wave.part(13 * 360).peak() < 0.001)
 })
 
 test("a solved attic plays the notes of its piece, each on its beat", async () => {

@@ -63,6 +63,18 @@ test "three drips that are marked where there are two are flagged, though both a
   expect listen(tab, "Listen to others for row C") == "o.XooXo.XooX"
 }
 
+test "in the largest attics, each line's others plays what it writes" {
+  set_time_limit(120s)
+  tab = open_with_others(each("/?attic=12", "/?attic=tempest-1"))
+  for (row, column, code) in [("A", 1, "2@1"), ("B", 2, "3@2"), ("C", 3, "4@4"), ("D", 4, "6@3")] {
+    mark(tab, "{row}{column}", code)
+    for (line, label) in [("row", "{row}"), ("column", "{column}")] {
+      expect listen(tab, "Listen to others for {line} {label}")
+        == others(tab, label).replace("!", ".")
+    }
+  }
+}
+
 test "crossings take nothing out, and marks do so even while it plays" {
   tab = open_with_others("/?attic=5")
   tab.click(css("#tile-B1"))

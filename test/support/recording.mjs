@@ -88,5 +88,6 @@ export function strip(beats) {
 }
 
 export const metronome = ".controls label:nth-child(2) input"
+export const takeOutMyLeaks = ".controls label:nth-child(3) input"
 export const fourthAttic = "3@1 4@1 / - 6@3"
 export const firstTempest = "3@1 - 2@2 2@1 / 4@1 - 2@1 3@2 / 4@4 4@1 4@1 4@2 / 4@1 - 3@2 -"
