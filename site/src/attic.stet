@@ -1,6 +1,6 @@
 // A ceiling of tiles, and the clues that its pans give.
 import json { Json }
-import ./grid { Grid, Line, Side }
+import ./grid { Grid, Line, Side, Spot }
 import ./rhythm { Beat, Tile, loop_beats }
 
 // All that a pan tells of one beat. Two drips and four are both just crowded.
@@ -20,7 +20,7 @@ spec fn Attic.drips_at(self, row: Int, column: Int, beat: Beat) -> Bool {
   @tiles.get(@grid.spot_at(row, column)) is some(tile) and tile.drips_on(beat)
 }
 
-// This is private so that nothing can be drawn or played from a count finer than a Pulse.
+// This is private so that nothing can draw or play a count, but only a Pulse or "too many".
 fn Attic.drip_count(self, line: Line, beat: Beat) -> Int {
   claim if line is :row(row) and row < @grid.rows {
     result == range_list(0, @grid.columns).count(column => @drips_at(row, column, beat))
@@ -94,6 +94,42 @@ pub fn Attic.strip_without(self, guess: Attic, line: Line) -> Strip {
   claim every beat in 0..loop_beats { result[beat] == @pulse_without(guess, line, beat) }
 
   List.filled_by(loop_beats, beat => @pulse_without(guess, line, beat))
+}
+
+// Right marks never mislead. If each of a line's tiles is either in the guess or in `unfound`, what
+// remains is just what the unfound ones would sound like alone, and nothing is flagged.
+pub proof fn right_marks_leave_the_unfound_leaks(
+  answer: Attic,
+  guess: Attic,
+  unfound: Attic,
+  line: Line,
+  beat: Beat,
+) {
+  require guess.grid == answer.grid and unfound.grid == answer.grid
+  require every spot in answer.grid.spots_in(line) { answer.is_split_at(spot, guess, unfound) }
+  claim answer.pulse_without(guess, line, beat) == unfound.pulse(line, beat)
+  claim not guess.has_too_many(answer, line, beat)
+
+  drips_add_up(answer, guess, unfound, answer.grid.spots_in(line), beat)
+}
+
+proof fn drips_add_up(whole: Attic, one: Attic, other: Attic, spots: [Spot], beat: Beat) {
+  require one.grid == whole.grid and other.grid == whole.grid
+  require every spot in spots {
+    spot < whole.tiles.size and whole.is_split_at(spot, one, other)
+  }
+
+  claim spots.count(spot => whole.tiles[spot].drips_on(beat))
+    == spots.count(spot => one.tiles[spot].drips_on(beat))
+      + spots.count(spot => other.tiles[spot].drips_on(beat))
+
+  if spots.size > 0 { drips_add_up(whole, one, other, spots[1..], beat) }
+}
+
+// One of two attics has this tile, and the other is dry there.
+spec fn Attic.is_split_at(self, spot: Spot, one: Attic, other: Attic) -> Bool {
+  (one.tiles.get(spot) == @tiles.get(spot) and other.tiles.get(spot) == Tile.dry)
+    or (other.tiles.get(spot) == @tiles.get(spot) and one.tiles.get(spot) == Tile.dry)
 }
 
 // Whether no pan can tell the two attics apart.

@@ -1,6 +1,7 @@
 // How the player likes to listen, which is kept between visits.
 import json { Json }
 import storage
+import ./saves
 
 pub table Tempo | title: Str | beat_length: Duration {
   slow          | "Slow"     | 520ms
@@ -27,6 +28,9 @@ pub live tempo = @saved.value.tempo
 pub live takes_out_leaks = @saved.value.takes_out_leaks
 
 pub view Controls() {
+  // No switch writes an attic's work.
+  claim never uses saves.write
+
   <div class="controls">
     <label>
       <input
