@@ -95,8 +95,11 @@ And these are the other rules:
 | Each row and column drips into its own pan. | A grid's lines are its rows and columns, each once, and each has just its own tiles, in order. So every tile is counted once in each of two pans (`grid`). | Their names, and where they're drawn. |
 | A clue says only silent, single or crowded. | Those mean no drips, one, and two or more among the tiles of that row or column (`attic`). | That the page draws the right line's strip. |
 | The sound and the strip come from the same counts. | A single beat is given one plink, a crowded beat one splash, and a silent beat neither (`sound`). A pan's track follows the answer's strip for its line, and **Yours** the guess's, round and round from beat 1. They differ on just the beats where those strips do (`track`). The speaker is given nothing but what the track chose, and the beats are chosen in order. If it woke, each is sent once before the next is chosen (`player`, `app`). | That a control starts the right track, with the open attic and its marks. That each beat comes out of the real speaker as the right sound, and that none is struck once another track has taken over. |
+| Others is the pan without your leaks. | A beat is silent, single or crowded by the line's real drips less the marked ones, and has too many just when that's below zero. If the line's marks are all right, what remains is just what its other tiles would sound like alone, and no beat has too many (`attic`). Only marks count (`sheet`). | That the page draws those beats and flags, and none of them with the strips off. |
+| Others plays what it writes. | Its track follows the strip of what remains, round and round from beat 1, with a pan's sounds (`track`). | That the page draws that same strip, and that both follow the marks while it plays. |
+| The switch changes no work, and no pan. | Turning it writes no attic's work (`preferences`). A pan's sounds depend only on the answer and the metronome (`track`). | That it's kept, that it leaves Undo and a hint alone, and that it stops Yours and Others and nothing else. |
 | The beats keep time. | A beat is never put earlier than it was planned (`speaker`). A track's repertoire has every sound that it plays (`track`). | That each is planned for when the last one ends, that the repertoire is synthesized before the first, and that a stall stretches only one. |
-| The metronome marks beat 1, and can't be taken for a drip. | When it's on, a pan and **Yours** are given a knock on beat 1 and a tick on the others. When it's off, they have only drips (`sound`, `track`). | That the knock is over an octave below either drip, and faint on a speaker with no bass, and that the tick is fainter still. |
+| The metronome marks beat 1, and can't be taken for a drip. | When it's on, a pan, **Yours** and **Others** are given a knock on beat 1 and a tick on the others. When it's off, they have only drips (`sound`, `track`). | That the knock is over an octave below either drip, and faint on a speaker with no bass, and that the tick is fainter still. |
 | No puzzle depends on finer differences in loudness. | No other attic of its size has the same clues as a puzzle's answer, and a guess wins exactly when it is that answer (`puzzle`, `solver`). The guess is the player's marks, with the other tiles dry (`sheet`). | That a plink and a splash differ in pitch, with about the same energy. |
 | The solved attic is the piece. | It has eight bars of the answer's notes (`track`). Every note is a real drip, and no drip is struck twice. If there's a leak, no bar is silent. A pan that has joined plays all of its drips to the end, and by the third bar all have joined (`piece`). | The order in which the pans join, the pitches, the tuning and the playing, and that ten pans at once don't clip. |
 | A tile must, may or can't drip. | Its options are its mark, or else all that isn't crossed off, each once (`sheet`). Must, may and can't mean all, only some and none of them (`chance`). | The dial, its count and what a screen reader gets. |
@@ -111,7 +114,7 @@ And these are the other rules:
 
 A solver that never guesses checks each attic every time it's made into a puzzle, and refuses it unless the clues settle every tile. The proof is that whatever it accepts has one answer. It's only tested that it accepts the tour's attics, and that the search for a fresh attic ends.
 
-The proofs are about calls that return, and take Stet's libraries on trust. Those about the player and what's written also rely on Stet's experimental model of a page. The rest of saving, Start over, Undo, addresses, keys, the focus and everything that's drawn are tested, and not proved.
+The proofs are about calls that return, and take Stet's libraries on trust. Those about the player, the switches and what's written also rely on Stet's experimental model of a page. The rest of saving, Start over, Undo, addresses, keys, the focus and everything that's drawn are tested, and not proved.
 
 The page tests listen through a fake speaker. The scripts in test/ listen to the real one, by rendering the built page's Web Audio offline in Chromium. Its timers run a little late, and a test can stall the page or slow its synthesis. They don't measure real speed. By hand, a dense piece kept time with the processor slowed four times, though it took a second to start. At six times, about one beat in seven came late, since the page fell behind by more than the speaker's lead of 90 ms. Nobody has yet judged the sound by ear.
 
