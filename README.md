@@ -89,32 +89,33 @@ And these are the other rules:
 
 ## The rules, and what's proved
 
+The proofs are about how each rule is worked out. How the page uses those answers is only tested. That covers everything that's drawn or put into words, and that each button, key and switch does the right thing to the right attic, line and tile. Start over, Undo, addresses, the focus and working in two tabs are only tested too. The last column has what else is left to the tests.
+
 | Rule | Proved | Only tested |
 |-|-|-|
 | A tile is dry, or drips every 2, 3, 4 or 6 beats. | A dry tile never drips. A leak has one of those spacings, starts on its first beat and keeps its spacing all the way round the loop (`rhythm`). | That all four spacings are offered. |
-| Each row and column drips into its own pan. | A grid's lines are its rows and columns, each once, and each has just its own tiles, in order. So every tile is counted once in each of two pans (`grid`). | Their names, and where they're drawn. |
-| A clue says only silent, single or crowded. | Those mean no drips, one, and two or more among the tiles of that row or column (`attic`). | That the page draws the right line's strip. |
-| The sound and the strip come from the same counts. | A single beat is given one plink, a crowded beat one splash, and a silent beat neither (`sound`). A pan's track follows the answer's strip for its line, and **Yours** the guess's, round and round from beat 1. They differ on just the beats where those strips do (`track`). The speaker is given nothing but what the track chose, and the beats are chosen in order. If it woke, each is sent once before the next is chosen (`player`, `app`). | That a control starts the right track, with the open attic and its marks. That each beat comes out of the real speaker as the right sound, and that none is struck once another track has taken over. |
-| Others is the pan without your leaks. | A beat is silent, single or crowded by the line's real drips less the marked ones, and has too many just when that's below zero. If the line's marks are all right, what remains is just what its other tiles would sound like alone, and no beat has too many (`attic`). Only marks count (`sheet`). | That the page draws those beats and flags, and none of them with the strips off. |
-| Others plays what it writes. | Its track follows the strip of what remains, round and round from beat 1, with a pan's sounds (`track`). | That the page draws that same strip, and that both follow the marks while it plays. |
-| The switch changes no work, and no pan. | Turning it writes no attic's work (`preferences`). A pan's sounds depend only on the answer and the metronome (`track`). | That it's kept, that it leaves Undo and a hint alone, and that it stops Yours and Others and nothing else. |
-| The beats keep time. | A beat is never put earlier than it was planned (`speaker`). A track's repertoire has every sound that it plays (`track`). | That each is planned for when the last one ends, that the repertoire is synthesized before the first, and that a stall stretches only one. |
-| The metronome marks beat 1, and can't be taken for a drip. | When it's on, a pan, **Yours** and **Others** are given a knock on beat 1 and a tick on the others. When it's off, they have only drips (`sound`, `track`). | That the knock is over an octave below either drip, and faint on a speaker with no bass, and that the tick is fainter still. |
-| No puzzle depends on finer differences in loudness. | No other attic of its size has the same clues as a puzzle's answer, and a guess wins exactly when it is that answer (`puzzle`, `solver`). The guess is the player's marks, with the other tiles dry (`sheet`). | That a plink and a splash differ in pitch, with about the same energy. |
-| The solved attic is the piece. | It has eight bars of the answer's notes (`track`). Every note is a real drip, and no drip is struck twice. If there's a leak, no bar is silent. A pan that has joined plays all of its drips to the end, and by the third bar all have joined (`piece`). | The order in which the pans join, the pitches, the tuning and the playing, and that ten pans at once don't clip. |
-| A tile must, may or can't drip. | Its options are its mark, or else all that isn't crossed off, each once (`sheet`). Must, may and can't mean all, only some and none of them (`chance`). | The dial, its count and what a screen reader gets. |
-| Use silences keeps the answer, and gives nothing away. | On an unmarked tile of an unsolved attic, it crosses off just the rhythms that break a silence. With the strips on, that's never the answer. With them off, only the jots say what's silent. It changes no mark, no jot and no other tile, and restores nothing (`silences`). | That the button and S do that to the selected tile, by the Written strips switch. Looking up a beat's jot. |
-| A hint says nothing false. | It points out a mistake exactly when there's a wrong mark or a ruled-out answer, and at such a tile. Any other hint is about an unmarked tile, and its reason is true of its beat and of the other tiles' options. What it leaves is just the options that its reason permits, each once, and the answer is one of them. All that stays so for as long as a hint stands (`hint`, `step`). | Putting that into words, and the highlights. Which step is chosen, against a plain model. That a hint stays while it's worked through, and doesn't come back. |
-| A hint skips no step. | Take any attic that fits the marks, the crossings and just the clues that a hint names. Its tile is one of those that the hint leaves (`step`, `hint`). | That the words name those clues. |
-| Hints alone solve the attic. | Whatever the notes, a puzzle that isn't solved has a hint. Carrying one out gives its tile the right mark, or else takes away some of its wrong options, and changes no other tile (`hint`, `no_dead_end`). | That the buttons ask for a hint and carry it out, and that a whole run of them ends. |
-| Writing one note doesn't lose another. | Marking or ruling out a rhythm changes only that tile's mark and that rhythm's crossing. Marking by a number key changes only the mark, Erase only its tile, and a jot only its beat (`sheet`). | Which rhythm a number key picks, what a jot becomes, and that each control makes the right edit. That an edit or an Undo keeps what another tab has saved. |
-| Ruling out never gives a mark. | Crossing off a spacing crosses off just its rhythms, or restores them if all were crossed off. Like crossing off dry, it changes no other tile, gives no mark, and takes one off only if that's crossed off (`sheet`). | That D and the numbers make those edits while Rule out is on, to the selected tile. |
-| One attic's saved work can't change another's. | Writing an attic's work touches only its own two records and the texts that are kept aside. Whatever those hold, every other attic's sheet and lamp read the same (`saves`). | That an edit is saved under the open attic, and reads back. That damage in the old shared record keeps to its attic, and that unreadable text is kept. The notices. |
-| Attics lists what's unfinished. | Of the attics that were found, it lists just the fresh ones whose sheet can be read and isn't blank, and whose lamp is out, in order of rank (`saves`). | Finding them, and that rank goes from Drizzle to Tempest and then by number. |
+| Each row and column drips into its own pan. | Every tile is counted once in its row's pan, once in its column's, and in no other (`grid`). | |
+| A clue says only silent, single or crowded. | Those mean no drips, one, and two or more among the tiles of that row or column (`attic`). | |
+| The sound and the strip come from the same counts. | A single beat has one plink, a crowded beat one splash, and a silent beat neither (`sound`). A pan, **Yours** and **Others** each take their sounds from their own strip, round and round from beat 1 (`track`). The speaker is given just those sounds, in order, with no beat skipped or repeated (`player`, `app`). | That they come out of the real speaker as the right sounds, follow your marks while they play, and stop when something else is played. |
+| Others is the pan without your leaks. | Each beat is the real drips less the marked ones, and has too many just when more are marked than there are. If your marks on that line are right, it's just what the remaining tiles would sound like alone, and no beat has too many (`attic`). Crossings and jots don't count as marks (`sheet`). | |
+| Take out my leaks changes no work, and no pan's sound. | Only that the switch itself never saves an attic's work (`preferences`). | That nothing else reacts to the switch by changing your work, Undo, a hint or a pan's sound. That it's kept, and stops Yours and Others and nothing else. |
+| The beats keep time. | A beat never starts earlier than it was planned (`speaker`). The list of sounds to make in advance has every one that will be played (`track`). | That each beat is planned for when the last one ends, that those sounds are ready in time, and that a stall stretches only one beat. |
+| The metronome marks beat 1, and can't be taken for a drip. | With the metronome, a pan, **Yours** and **Others** have a knock on beat 1 and a tick on every other beat. Without it, they have only drips (`sound`, `track`). | That the knock is over an octave below either drip, and faint on a speaker with no bass, and that the tick is fainter still. |
+| No puzzle depends on finer differences in loudness. | No other attic of its size has the same clues as a puzzle's answer (`puzzle`, `solver`). You win exactly when your marks are that answer, with unmarked tiles counting as dry (`puzzle`, `sheet`). | That a plink and a splash differ in pitch, with about the same energy. |
+| The solved attic is the piece. | It lasts eight bars (`track`). Every note is a real drip, and no drip is struck twice. If there's a leak, no bar is silent. A pan that has joined plays all of its drips to the end, and by the third bar all have joined (`piece`). | The order in which the pans join, the pitches, the tuning and the playing, and that ten pans at once don't clip. |
+| A tile must, may or can't drip. | Its options are its mark, or else all that isn't crossed off (`sheet`). Must, may and can't mean that all, only some and none of them drip on that beat (`chance`). | |
+| Use silences keeps the answer, and gives nothing away. | On an unmarked tile of an unsolved attic, it crosses off just the rhythms that drip on a silent beat. With the strips on, that's never the answer. With them off, only your jots say what's silent. It changes no mark, no jot and no other tile, and restores nothing (`silences`). | Finding the jot for a beat. |
+| A hint says nothing false. | It points out a mistake exactly when a tile has a wrong mark or its answer crossed off, and picks such a tile. Any other hint is about an unmarked tile, and its reason fits the clues and your notes. It leaves just the options that its reason allows, and the answer is one of them. A hint that's showing is checked again at each change, and goes if it's no longer true (`hint`, `step`). | Which step is chosen. That a hint stays while it's worked through, and doesn't come back. |
+| A hint skips no step. | Unless it points out a mistake, a hint follows from your marks, your crossings and the clues in its reason. No other clue is needed (`step`, `hint`). | |
+| Hints alone solve the attic. | Whatever your notes, a puzzle that isn't solved has a hint. Carrying one out gives its tile the right mark, or else crosses off some of its wrong options, and changes no other tile (`hint`, `no_dead_end`). | That a whole run of hints comes to an end. |
+| Writing one note doesn't lose another. | Marking or ruling out a rhythm changes only that tile's mark and that rhythm's crossing. Marking by a number key changes only the mark, Erase only its tile, and a jot only its beat (`sheet`). | Which rhythm a number key picks, and what a jot becomes. |
+| Ruling out never gives a mark. | Crossing off a spacing crosses off just its rhythms, or restores them if all were crossed off. Like crossing off dry, it changes no other tile, gives no mark, and takes one off only if that's crossed off (`sheet`). | |
+| One attic's saved work can't change another's. | Saving under one attic's name writes only that name's sheet and lamp in the browser, and copies of unreadable text. Whatever those hold, the work and lamp under any other name read the same (`saves`). | That no two attics share a name. That the page's own copy of the saved work is right, including work that the browser has refused. That an edit reads back, that damage in the old shared record keeps to its attic, and that unreadable text is kept. |
+| Attics lists what's unfinished. | Of the saved attics that it finds, it lists just the fresh and daily ones that have readable work and an unlit lamp (`saves`). | Finding them, and that their order is from Drizzle to Tempest and then by number. |
 
 A solver that never guesses checks each attic every time it's made into a puzzle, and refuses it unless the clues settle every tile. The proof is that whatever it accepts has one answer. It's only tested that it accepts the tour's attics, and that the search for a fresh attic ends.
 
-The proofs are about calls that return, and take Stet's libraries on trust. Those about the player, the switches and what's written also rely on Stet's experimental model of a page. The rest of saving, Start over, Undo, addresses, keys, the focus and everything that's drawn are tested, and not proved.
+The proofs don't rule out a crash or a hang, and they take Stet's libraries on trust. Those about what the speaker is given, the switch and saving also rely on Stet's experimental model of a page.
 
 The page tests listen through a fake speaker. The scripts in test/ listen to the real one, by rendering the built page's Web Audio offline in Chromium. Its timers run a little late, and a test can stall the page or slow its synthesis. They don't measure real speed. By hand, a dense piece kept time with the processor slowed four times, though it took a second to start. At six times, about one beat in seven came late, since the page fell behind by more than the speaker's lead of 90 ms. Nobody has yet judged the sound by ear.
 
