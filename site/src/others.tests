@@ -55,6 +55,25 @@ test "a crowded beat stays a splash until one of its own drips is taken out" {
   expect listen(tab, "Listen to others for row A") == "o...o...o..."
 }
 
+// The Sieve's column 1 is "3@3 3@3 4@4", so it has two drips on beats 3, 6 and 9, and three on 12.
+test "three drips on a crowded beat look and sound just like two, however many are marked" {
+  tab = open_with_others("/?attic=8")
+  expect others(tab, "1") == "..Xo.X.oX..X"
+  for (name, code, written, heard) in [
+    ("A1", "3@3", "..+o.+.o+..+", "..oo.o.oo..o"),
+    ("B1", "3@3", "..?o.?.o?..?", "...o...o...."),
+    ("C1", "3@3", "..?o.?.o?..?", "...o...o...."),
+    ("C1", "4@4", "..?..?..?..?", "............"),
+  ] {
+    mark(tab, name, code)
+    expect others(tab, "1") == written
+    expect listen(tab, "Listen to others for column 1") == heard
+    tab.press("escape")
+  }
+
+  expect matched_pans(tab) == "1"
+}
+
 // Cloudburst's row C is "2@2 2@1 3@3 6@2", so it has two drips on beats 2, 3, 6, 8, 9 and 12.
 test "three drips that are marked where there are two are flagged, though both are crowded" {
   tab = open_with_others("/?attic=12")

@@ -53,13 +53,20 @@ pub fn strip(tab: BrowserTab, id: Str) -> Text {
   twelve_marks(tab, (beat, name) => "#{id} > :nth-child({beat + 1}) .{name}")
 }
 
-// A line's Others strip, in which a silent beat that's flagged is "!".
+// A line's Others strip. "!" is silent and too many, "+" is single and may be more, and "?" is
+// silent and may be more.
 pub fn others(tab: BrowserTab, label: Str) -> Text {
   var marks = ""
   for at, sign in strip(tab, "others-{label}").bytes {
-    is_flagged = tab.count(css("#others-{label} > .extra:nth-child({at + 2})")) > 0
-    expect sign == '.' or not is_flagged
-    marks.push(if is_flagged { '!' } else { sign })
+    cell = "#others-{label} > :nth-child({at + 2})"
+    flags = (tab.count(css("{cell}.extra")) > 0, tab.count(css("{cell}.may-be-more")) > 0)
+    marks.push(match (sign, flags) {
+      (_, (false, false)) => sign
+      ('.', (true, false)) => '!'
+      ('o', (false, true)) => '+'
+      ('.', (false, true)) => '?'
+      else => panic("a beat has a flag that doesn't suit it")
+    })
   }
 
   marks
