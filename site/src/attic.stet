@@ -96,6 +96,15 @@ pub fn Attic.strip_without(self, guess: Attic, line: Line) -> Strip {
   List.filled_by(loop_beats, beat => @pulse_without(guess, line, beat))
 }
 
+// Whatever is marked, two pans with the same strip leave the same, with the same flags.
+pub proof fn what_remains_tells_only_the_strip(a: Attic, b: Attic, guess: Attic, line: Line) {
+  require a.strip(line) == b.strip(line)
+  claim a.strip_without(guess, line) == b.strip_without(guess, line)
+  claim every beat: Beat {
+    guess.has_too_many(a, line, beat) == guess.has_too_many(b, line, beat)
+  }
+}
+
 // Right marks never mislead. If each of a line's tiles is either in the guess or in `unfound`, what
 // remains is just what the unfound ones would sound like alone, and nothing is flagged.
 pub proof fn right_marks_leave_the_unfound_leaks(

@@ -94,3 +94,19 @@ pub proof fn yours_differs_only_where_it_is_wrong(
   spec beat = position % 12
   claim (yours == pan) == (guess.pulse(line, beat) == puzzle.answer.pulse(line, beat))
 }
+
+// Nothing that's played of a line tells more than its pan's strip and the player's marks do.
+pub proof fn a_line_sounds_of_only_its_strip_and_the_marks(
+  track: Track,
+  line: Line,
+  a: Puzzle,
+  b: Puzzle,
+  guess: Attic,
+  position: Size,
+  has_metronome: Bool,
+) {
+  require track is :clue(played) | :guess(played) | :others(played) and played == line
+  require a.answer.strip(line) == b.answer.strip(line)
+  claim track.sounds_at(position, a, guess, has_metronome)
+    == track.sounds_at(position, b, guess, has_metronome)
+}
