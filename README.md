@@ -48,6 +48,7 @@ And these are the other rules:
 
 These must always hold:
 
+- Others tells you nothing, in writing, flags or sound, that the pan's strip and your marks don't. Two pans with the same strip give the same Others for any marks.
 - Whatever Others writes is what it plays, beat for beat.
 - The switch changes none of your work, and no pan's own sound.
 
@@ -55,8 +56,8 @@ And these are the other rules:
 
 - **Take out my leaks** is off at first, and is kept between visits. While it's on, each Yours strip gives way to Others.
 - **On each beat, every marked leak of the line that drips then takes one drip away,** whether it's right or wrong. Crossings and jots take nothing away. What remains is silent, single or crowded, and sounds as any pan does. Others follows the marks even while it plays.
-- **Others goes by the real number of drips.** Taking one from a crowded beat leaves it single if there were two, and crowded if there were more. So it can tell you more than the clues do, though no puzzle or hint needs it.
-- **A beat with more drips marked than there are** is silent, and flagged "too many". That includes three marked where there are two, which Yours doesn't flag, since both are crowded.
+- **Others counts every crowded beat as two drips.** One marked drip leaves it single, and two or more leave it silent. Either way it's flagged "may be more", with a small +, and never "too many". It plays as plain single or silent, so by ear it may hide a drip.
+- **A silent or single beat with more drips marked than it has** is silent, and flagged "too many".
 - **With Written strips off,** Others still plays, but its beats are blank, have no flags and can't be tapped.
 - **Turning the switch stops Yours or Others,** even if it's turned in another tab. Anything else plays on. It's no step for Undo.
 
@@ -97,7 +98,8 @@ The proofs are about how each rule is worked out. How the page uses those answer
 | Each row and column drips into its own pan. | Every tile is counted once in its row's pan, once in its column's, and in no other (`grid`). | |
 | A clue says only silent, single or crowded. | Those mean no drips, one, and two or more among the tiles of that row or column (`attic`). | |
 | The sound and the strip come from the same counts. | A single beat has one plink, a crowded beat one splash, and a silent beat neither (`sound`). A pan, **Yours** and **Others** each take their sounds from their own strip, round and round from beat 1 (`track`). The speaker is given just those sounds, in order, with no beat skipped or repeated (`player`, `app`). | That they come out of the real speaker as the right sounds, follow your marks while they play, and stop when something else is played. |
-| Others is the pan without your leaks. | Each beat is the real drips less the marked ones, and has too many just when more are marked than there are. If your marks on that line are right, it's just what the remaining tiles would sound like alone, and no beat has too many (`attic`). Crossings and jots don't count as marks (`sheet`). | |
+| Others is the pan without your leaks. | Each beat is the pan's drips less the marked ones, with a crowded beat counted as two. It may be more just when it's crowded and has a marked drip, and has too many just when it isn't crowded and more are marked than it has. If your marks on that line are right, no beat has too many or a drip that isn't there, and each unflagged beat is just what the remaining tiles would sound like alone (`attic`). Crossings and jots don't count as marks (`sheet`). | |
+| Others tells no more than the strip and your marks. | For any marks, two pans with the same strip give Others the same beats and flags (`attic`), and the same sounds (`track`). | |
 | Take out my leaks changes no work, and no pan's sound. | Only that the switch itself never saves an attic's work (`preferences`). | That nothing else reacts to the switch by changing your work, Undo, a hint or a pan's sound. That it's kept, and stops Yours and Others and nothing else. |
 | The beats keep time. | A beat never starts earlier than it was planned (`speaker`). The list of sounds to make in advance has every one that will be played (`track`). | That each beat is planned for when the last one ends, that those sounds are ready in time, and that a stall stretches only one beat. |
 | The metronome marks beat 1, and can't be taken for a drip. | With the metronome, a pan, **Yours** and **Others** have a knock on beat 1 and a tick on every other beat. Without it, they have only drips (`sound`, `track`). | That the knock is over an octave below either drip, and faint on a speaker with no bass, and that the tick is fainter still. |

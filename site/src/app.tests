@@ -1,5 +1,5 @@
 import test_tabs { BrowserTab, css, open_blank_tab, open_tab }
-import ./reading { notices, ring, solve }
+import ./reading { mark, notices, ring, solve }
 import ./tour
 
 with test_tabs
@@ -73,7 +73,12 @@ test "after one scroll, a phone shows every tile, both clue strips and every cho
   set_time_limit(120s)
   tab = open_on_phone("/?attic=12", 390, 664)
   if each(false, true) { tab.click("Written strips") }
-  if each(false, true) { tab.click("Take out my leaks") }
+  if each(false, true) {
+    tab.click("Take out my leaks")
+    mark(tab, "A1", "3@1")
+    tab.scroll_by(css("html"), 0.0, -1000.0)
+  }
+
   tab.scroll_by(css("html"), 0.0, tab.bounding_box(css("#tile-A1")).y - 4.0)
   top = tab.bounding_box(css("#tile-A1")).y
   targets = [

@@ -20,7 +20,7 @@ spec fn Attic.drips_at(self, row: Int, column: Int, beat: Beat) -> Bool {
   @tiles.get(@grid.spot_at(row, column)) is some(tile) and tile.drips_on(beat)
 }
 
-// This is private so that nothing can draw or play a count, but only a Pulse or "too many".
+// This is private so that nothing can draw or play a count, but only a Pulse.
 fn Attic.drip_count(self, line: Line, beat: Beat) -> Int {
   claim if line is :row(row) and row < @grid.rows {
     result == range_list(0, @grid.columns).count(column => @drips_at(row, column, beat))
@@ -70,43 +70,52 @@ pub fn Attic.strip(self, line: Line) -> Strip {
   List.filled_by(loop_beats, beat => @pulse(line, beat))
 }
 
-// Whether a guess has more drips on a beat than there are to take away.
-pub fn Attic.has_too_many(self, answer: Attic, line: Line, beat: Beat) -> Bool {
-  claim result == (@drip_count(line, beat) > answer.drip_count(line, beat))
-
-  @drip_count(line, beat) > answer.drip_count(line, beat)
+pub table Flag | words: Str {
+  too_many     | "too many"
+  may_be_more  | "may be more"
 }
 
-// What remains of a beat once each of the guess's drips has taken one away. The pulses can't tell
-// that, since a crowded beat less one drip may be single or still crowded.
-pub fn Attic.pulse_without(self, guess: Attic, line: Line, beat: Beat) -> Pulse {
-  spec remaining = @drip_count(line, beat) - guess.drip_count(line, beat)
-  claim (result == :silent) == (remaining <= 0)
-  claim (result == :single) == (remaining == 1)
-  claim (result == :crowded) == (remaining >= 2)
+// One beat of a pan, with the marked drips taken out.
+pub data Remainder { pulse: Pulse, flag: Flag? = none }
 
-  if guess.has_too_many(self, line, beat) { return :silent }
-  pulse_of(@drip_count(line, beat) - guess.drip_count(line, beat))
+// This is given only pulses, so it can't tell two drips from three.
+table take_out(pan: Pulse, marked: Pulse) -> Remainder {
+  _        | :silent  => Remainder { pulse: pan }
+  :crowded | :single  => Remainder { pulse: :single, flag: :may_be_more }
+  :crowded | :crowded => Remainder { pulse: :silent, flag: :may_be_more }
+  :single  | :single  => Remainder { pulse: :silent }
+  _        | _        => Remainder { pulse: :silent, flag: :too_many }
+}
+
+// What remains of a beat once each of the guess's drips has taken one away. A crowded beat counts
+// as two drips, however many it has.
+pub fn Attic.remainder(self, guess: Attic, line: Line, beat: Beat) -> Remainder {
+  spec drips = min(@drip_count(line, beat), 2)
+  spec marked = guess.drip_count(line, beat)
+  claim result.pulse.fewest_drips == max(drips - marked, 0)
+  claim (result.flag == :too_many) == (drips < 2 and marked > drips)
+  claim (result.flag == :may_be_more) == (drips == 2 and marked > 0)
+
+  take_out(@pulse(line, beat), guess.pulse(line, beat))
 }
 
 // A line's "others". Both its sound and its written strip are made from this.
-pub fn Attic.strip_without(self, guess: Attic, line: Line) -> Strip {
-  claim every beat in 0..loop_beats { result[beat] == @pulse_without(guess, line, beat) }
+pub fn Attic.others(self, guess: Attic, line: Line) -> List<Remainder> {
+  claim result.size == loop_beats
+  claim every beat in 0..loop_beats { result[beat] == @remainder(guess, line, beat) }
 
-  List.filled_by(loop_beats, beat => @pulse_without(guess, line, beat))
+  List.filled_by(loop_beats, beat => @remainder(guess, line, beat))
 }
 
 // Whatever is marked, two pans with the same strip leave the same, with the same flags.
 pub proof fn what_remains_tells_only_the_strip(a: Attic, b: Attic, guess: Attic, line: Line) {
   require a.strip(line) == b.strip(line)
-  claim a.strip_without(guess, line) == b.strip_without(guess, line)
-  claim every beat: Beat {
-    guess.has_too_many(a, line, beat) == guess.has_too_many(b, line, beat)
-  }
+  claim a.others(guess, line) == b.others(guess, line)
 }
 
 // Right marks never mislead. If each of a line's tiles is either in the guess or in `unfound`, what
-// remains is just what the unfound ones would sound like alone, and nothing is flagged.
+// remains is just what the unfound ones would sound like alone, unless it says that there may be
+// more. Even then it has no drip that isn't there.
 pub proof fn right_marks_leave_the_unfound_leaks(
   answer: Attic,
   guess: Attic,
@@ -114,12 +123,18 @@ pub proof fn right_marks_leave_the_unfound_leaks(
   line: Line,
   beat: Beat,
 ) {
+  spec left = answer.remainder(guess, line, beat)
+
   require guess.grid == answer.grid and unfound.grid == answer.grid
   require every spot in answer.grid.spots_in(line) { answer.is_split_at(spot, guess, unfound) }
-  claim answer.pulse_without(guess, line, beat) == unfound.pulse(line, beat)
-  claim not guess.has_too_many(answer, line, beat)
+
+  claim left.flag != :too_many
+  claim if left.flag is none { left.pulse == unfound.pulse(line, beat) }
+  claim left.pulse.fewest_drips <= unfound.pulse(line, beat).fewest_drips
 
   drips_add_up(answer, guess, unfound, answer.grid.spots_in(line), beat)
+  prove answer.drip_count(line, beat)
+    == guess.drip_count(line, beat) + unfound.drip_count(line, beat)
 }
 
 proof fn drips_add_up(whole: Attic, one: Attic, other: Attic, spots: [Spot], beat: Beat) {

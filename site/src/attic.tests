@@ -39,26 +39,31 @@ test "strips match dropping each drip into its two pans" (grid: Grid, tiles: [Ti
   }
 }
 
-// Writes what remains of a line, with "!" for a silent beat that has too many.
+// Writes what remains of a line. "!" is silent and too many, "+" is single and may be more, and "?"
+// is silent and may be more.
 fn remains(answer: Attic, guess: Attic, line: Line) -> Text {
   var marks = ""
-  for beat, pulse in answer.strip_without(guess, line) {
-    is_flagged = guess.has_too_many(answer, line, beat)
-    expect pulse == :silent or not is_flagged
-    marks.add(if is_flagged { "!" } else { symbol(pulse) })
+  for left in answer.others(guess, line) {
+    marks.add(match (left.pulse, left.flag) {
+      (pulse, none) => symbol(pulse)
+      (:silent, some(:too_many)) => "!"
+      (:single, some(:may_be_more)) => "+"
+      (:silent, some(:may_be_more)) => "?"
+      else => panic("a beat has a flag that doesn't suit it")
+    })
   }
 
   marks
 }
 
-test "each marked leak takes away one of a crowded beat's real drips" {
+test "a crowded beat counts as two drips, of which each marked leak takes one away" {
   (marked, expected) = each(
     ("- - - -", "X..o..X..o.."),
-    ("6@1 - - -", "X..o..X..o.."),
-    ("6@1 6@1 - -", "o..o..o..o.."),
-    ("6@1 6@1 3@1 -", "............"),
-    ("- 3@1 6@1 6@1", "............"),
-    ("6@1 6@1 3@1 4@1", "!...!...!..."),
+    ("6@1 - - -", "+..o..+..o.."),
+    ("6@1 6@1 - -", "?..o..?..o.."),
+    ("6@1 6@1 3@1 -", "?.....?....."),
+    ("- 3@1 6@1 6@1", "?.....?....."),
+    ("6@1 6@1 3@1 4@1", "?...!.?.!..."),
   )
 
   answer = attic_of("6@1 6@1 3@1 - / - - - 2@1")
@@ -80,12 +85,15 @@ test "what remains matches lifting each marked drip out of the pan" (
         if marks[spot].drips_on(beat) { marked.push(spot) }
       }
 
+      was_crowded = pan.size >= 2
+      if was_crowded { pan.truncate(2) }
       var ran_out = false
       for _ in marked {
         if pan.pop() is none { ran_out = true }
       }
 
-      expected.add(if ran_out { "!" } else { [".", "o", "X", "X", "X"][pan.size] })
+      signs = if was_crowded { ["?", "+", "X"] } else { [".", "o", "X"] }
+      expected.add(if ran_out and not was_crowded { "!" } else { signs[pan.size] })
     }
 
     expect remains(attic_from(grid, tiles), attic_from(grid, marks), line) == expected

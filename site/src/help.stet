@@ -43,7 +43,13 @@ pub view Help(on.close) {
       "Once you've found a leak, turn on " <b>"Take out my leaks"</b> " to hear past it. "
       <b>"Yours"</b> ", which plays your marks, gives way to " <b>"Others"</b> ", which plays the "
       "pan without them. Each marked leak takes one drip away on its beats, right or wrong. Where "
-      "you've marked more drips than there are, the beat is silent, and red for too many."
+      "you've marked more drips than a silent or single beat has, it's silent, and flagged in red "
+      "for " <b>"too many"</b> "."
+    </p>
+    <p>
+      "Others counts every crowded beat as two drips, though it may have more. One marked drip "
+      "leaves it single, and two or more leave it silent. It then has a small + for "
+      <b>"may be more"</b> ". It plays as plain single or silent, so by ear it may hide a drip."
     </p>
     <h3>"One step at a time"</h3>
     <p>
@@ -71,7 +77,7 @@ pub view Help(on.close) {
       "For a real test, turn off " <b>"Written strips"</b> " and play by ear. Each beat starts "
       "blank, and tapping it jots silent, single, crowded and blank again. Use silences then goes "
       "only by the beats that you've jotted as silent, right or wrong. Hints ignore your jots. "
-      "Others still plays, but stays blank."
+      "Others still plays, but stays blank, with no flags."
     </p>
     <details>
       <summary>"Keyboard"</summary>

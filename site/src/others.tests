@@ -51,8 +51,21 @@ test "a crowded beat stays a splash until one of its own drips is taken out" {
   expect listen(tab, "Listen to others for row A") == "X...o.o.o..."
   tab.press("escape")
   mark(tab, "A1", "3@1")
-  expect others(tab, "A") == "o...o...o..."
+  expect others(tab, "A") == "+...o...o..."
+  expect tab.name_of(css("#others-A .cell:nth-child(2)")) == "Beat 1: single, may be more"
   expect listen(tab, "Listen to others for row A") == "o...o...o..."
+}
+
+test "may be more is unlike too many, and with the strips off there's neither" {
+  tab = open_with_others("/?attic=4")
+  for name in ["A1", "A2"] { mark(tab, name, "3@1") }
+  expect others(tab, "A") == "?..!o.!.o!.."
+  expect [1, 2, 4].map(beat => tab.name_of(css("#others-A > :nth-child({beat + 1})")))
+    == ["Beat 1: silent, may be more", "Beat 2: silent", "Beat 4: silent, too many"]
+  tab.click("Written strips")
+  expect others(tab, "A") == "____________"
+  expect tab.name_of(css("#others-A > :nth-child(2)")) == "Beat 1: blank"
+  expect listen(tab, "Listen to others for row A") == "....o...o..."
 }
 
 // The Sieve's column 1 is "3@3 3@3 4@4", so it has two drips on beats 3, 6 and 9, and three on 12.
@@ -75,10 +88,10 @@ test "three drips on a crowded beat look and sound just like two, however many a
 }
 
 // Cloudburst's row C is "2@2 2@1 3@3 6@2", so it has two drips on beats 2, 3, 6, 8, 9 and 12.
-test "three drips that are marked where there are two are flagged, though both are crowded" {
+test "three drips that are marked where there are two aren't too many" {
   tab = open_with_others("/?attic=12")
   for name in ["C1", "C2", "C3"] { mark(tab, name, "6@2") }
-  expect others(tab, "C") == "o!XooXo!XooX"
+  expect others(tab, "C") == "o?XooXo?XooX"
   expect listen(tab, "Listen to others for row C") == "o.XooXo.XooX"
 }
 
@@ -89,7 +102,7 @@ test "in the largest attics, each line's others plays what it writes" {
     mark(tab, "{row}{column}", code)
     for (line, label) in [("row", "{row}"), ("column", "{column}")] {
       expect listen(tab, "Listen to others for {line} {label}")
-        == others(tab, label).replace("!", ".")
+        == others(tab, label).replace("!", ".").replace("?", ".").replace("+", "o")
     }
   }
 }
@@ -222,4 +235,6 @@ test "How to play explains the switch" {
   tab = open_tab("/")
   tab.click("How to play")
   expect tab.has_text(css("dialog"), "turn on Take out my leaks to hear past it")
+  expect tab.has_text(css("dialog"), "Others counts every crowded beat as two drips")
+  expect tab.has_text(css("dialog"), "by ear it may hide a drip")
 }

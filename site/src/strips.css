@@ -41,6 +41,16 @@
 .clue .tried { background: #2a6585 }
 :is(.guess, .others) .cell { border-bottom: 1px solid var(--rule) }
 .cell.extra { --single: white; --crowded: white; color: white; background: #c2372a }
+.cell.may-be-more { position: relative; background: #ffe8b8 }
+
+.may-be-more::before {
+  content: "+";
+  position: absolute;
+  inset: 0 1px auto auto;
+  color: var(--ink);
+  font: 700 0.85rem / 0.8 var(--font-sans);
+}
+
 .cell.now { box-shadow: inset 0 0 0 2px #f0a534 }
 .hinted { position: relative }
 .hinted::after { content: ""; position: absolute; inset: -3px -2px; border: 3px solid var(--hinted); border-radius: 7px }

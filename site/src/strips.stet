@@ -1,7 +1,7 @@
 // The strips of the selected tile's row and column, each above what the player's marks would play,
 // or else what they leave of it.
 import icons { Icon }
-import ./attic { Pulse }
+import ./attic { Flag, Pulse }
 import ./chooser
 import ./dial { PulseIcon, pulse_name }
 import ./game
@@ -71,7 +71,7 @@ view GuessStrip(line: Line) {
         track={:guess(line)}
         beat={beat}
         pulse={pulse}
-        is_extra={is_extra and preferences.shows_strips}
+        flag={if is_extra and preferences.shows_strips { some(Flag.too_many) } else { none }}
       />
     }
   </div>
@@ -83,13 +83,12 @@ view OthersStrip(line: Line) {
     <PlayButton track={:others(line)} label="Listen to others for {line.describe()}">
       "others"
     </PlayButton>
-    for beat, pulse in game.puzzle.answer.strip_without(game.guess, line) key beat {
-      is_extra = game.guess.has_too_many(game.puzzle.answer, line, beat)
+    for beat, left in game.puzzle.answer.others(game.guess, line) key beat {
       <Cell
         track={:others(line)}
         beat={beat}
-        pulse={if preferences.shows_strips { some(pulse) } else { none }}
-        is_extra={is_extra and preferences.shows_strips}
+        pulse={if preferences.shows_strips { some(left.pulse) } else { none }}
+        flag={if preferences.shows_strips { left.flag } else { none }}
       />
     }
   </div>
@@ -122,15 +121,18 @@ view JotCell(line: Line, beat: Beat, pulse: Pulse?) {
   </button>
 }
 
-view Cell(track: Track, beat: Beat, pulse: Pulse?, is_extra: Bool = false) {
+view Cell(track: Track, beat: Beat, pulse: Pulse?, flag: Flag? = none) {
+  live warning = if flag is some(raised) { ", {raised.words}" } else { "" }
+
   <span
     class="cell"
     class.now={player.beat_of(track) == beat}
     class.tried={chooser.tried.drips_on(beat)}
-    class.extra={is_extra}
+    class.extra={flag == :too_many}
+    class.may-be-more={flag == :may_be_more}
     class.hinted={track is :clue(line) and hint_card.names_beat(line, beat)}
     role="img"
-    aria-label="Beat {beat + 1}: {pulse_name(pulse)}{if is_extra { ", too many" } else { "" }}"
+    aria-label="Beat {beat + 1}: {pulse_name(pulse)}{@warning}"
   >
     <PulseIcon pulse={pulse}/>
   </span>

@@ -29,10 +29,11 @@ pub fn Track.sounds_at(
     result == clue_sounds(guess.strip(line)[beat_in_bar], beat_in_bar, has_metronome)
   }
 
-  // "Others" plays the strip that's left when the guess is taken out of the answer.
+  // "Others" plays the strip that's left when the guess is taken out of the answer. Flags
+  // make no sound.
   claim if self is :others(line) {
-    remaining = puzzle.answer.strip_without(guess, line)
-    result == clue_sounds(remaining[beat_in_bar], beat_in_bar, has_metronome)
+    remaining = puzzle.answer.others(guess, line)
+    result == clue_sounds(remaining[beat_in_bar].pulse, beat_in_bar, has_metronome)
   }
 
   // The piece lasts eight bars, and strikes a tuned pan for each of the answer's notes.
@@ -45,9 +46,7 @@ pub fn Track.sounds_at(
   match self {
     :clue(line) => clue_sounds(puzzle.answer.strip(line)[beat], beat, has_metronome)
     :guess(line) => clue_sounds(guess.strip(line)[beat], beat, has_metronome)
-    :others(line) => {
-      clue_sounds(puzzle.answer.strip_without(guess, line)[beat], beat, has_metronome)
-    }
+    :others(line) => clue_sounds(puzzle.answer.others(guess, line)[beat].pulse, beat, has_metronome)
     :piece => tuned_sounds(guess, position)
   }
 }
