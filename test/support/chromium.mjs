@@ -23,22 +23,26 @@ export async function openSite(folder, prelude) {
   const server = await serve(folder)
 
   return {
-    // Each page has storage of its own. This gives a function that evaluates JavaScript in it.
+    // Each page has storage of its own. `run` evaluates JavaScript in it, and `ask` sends it one of
+    // the DevTools protocol's commands.
     async visit(address) {
       const { browserContextId } = await send("Target.createBrowserContext")
       const { targetId } = await send("Target.createTarget", { url: "about:blank", browserContextId })
       const { sessionId } = await send("Target.attachToTarget", { targetId, flatten: true })
       const url = `http://127.0.0.1:${server.address().port}${address}`
-      await send("Page.enable", {}, sessionId)
-      await send("Page.addScriptToEvaluateOnNewDocument", { source: prelude }, sessionId)
-      await send("Page.navigate", { url }, sessionId)
+      const ask = (method, params) => send(method, params, sessionId)
+      await ask("Page.enable")
+      await ask("Page.addScriptToEvaluateOnNewDocument", { source: prelude })
+      await ask("Page.navigate", { url })
 
-      return async expression => {
+      async function run(expression) {
         const request = { expression, awaitPromise: true, returnByValue: true }
-        const { result, exceptionDetails } = await send("Runtime.evaluate", request, sessionId)
+        const { result, exceptionDetails } = await ask("Runtime.evaluate", request)
         if (exceptionDetails) throw new Error(result.description)
         return result.value
       }
+
+      return { run, ask }
     },
 
     async close() {

@@ -58,14 +58,19 @@ class Wave {
 
 // Each step is the selector of something to click, a number of milliseconds to wait, or another
 // of the studio's calls, as in `{ stall: 400 }`.
-export async function record(address, steps) {
-  const run = await site.visit(address)
+export async function visit(address, steps) {
+  const page = await site.visit(address)
   for (const step of steps) {
     const call = { number: { wait: step }, string: { click: step }, object: step }[typeof step]
     const [[name, argument]] = Object.entries(call)
-    await run(`studio.${name}(${JSON.stringify(argument)})`)
+    await page.run(`studio.${name}(${JSON.stringify(argument)})`)
   }
 
+  return page
+}
+
+export async function record(address, steps) {
+  const { run } = await visit(address, steps)
   const { base64, sampleRate } = await run("studio.finish()")
   const bytes = Uint8Array.from(Buffer.from(base64, "base64"))
   return new Wave(new Float32Array(bytes.buffer), sampleRate)
