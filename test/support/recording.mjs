@@ -92,6 +92,7 @@ export function strip(beats) {
   return beats.map(beat => drips(beat) || ".").join("")
 }
 
+export const writtenStrips = ".controls label:nth-child(1) input"
 export const metronome = ".controls label:nth-child(2) input"
 export const takeOutMyLeaks = ".controls label:nth-child(3) input"
 export const fourthAttic = "3@1 4@1 / - 6@3"
