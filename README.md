@@ -61,6 +61,18 @@ And these are the other rules:
 - **With Written strips off,** Others still plays, but its beats are blank, have no flags and can't be tapped.
 - **Turning the switch stops Yours or Others,** even if it's turned in another tab. Anything else plays on. It's no step for Undo.
 
+## High-contrast themes
+
+This must always hold:
+
+- Whatever a strip plays can be seen on it, under any theme, while the strips are on.
+
+With the browser's forced colors on, light or dark, shapes say all that the usual colors do:
+
+- **On a strip,** a beat with too many is filled in, and one that may be more has its +. The playhead is a thick ring, a tried beat has a line down each side, and a hint's beat has a dashed ring.
+- **The selected tile,** its mark among the choices and a playing button have the theme's highlight. A sounding tile has a thick frame, and a hint's other tile a dashed one. A crossed-off choice is faded and struck through.
+- **Pans** keep their own colors.
+
 ## Your work and the keys
 
 These must always hold:
@@ -120,6 +132,8 @@ A solver that never guesses checks each attic every time it's made into a puzzle
 The proofs don't rule out a crash or a hang, and they take Stet's libraries on trust. Those about what the speaker is given, the switch and saving also rely on Stet's experimental model of a page.
 
 The page tests listen through a fake speaker. The scripts in test/ listen to the real one, by rendering the built page's Web Audio offline in Chromium. Its timers run a little late, and a test can stall the page or slow its synthesis. They don't measure real speed. By hand, a dense piece kept time with the processor slowed four times, though it took a second to start. At six times, about one beat in seven came late, since the page fell behind by more than the speaker's lead of 90 ms. Nobody has yet judged the sound by ear.
+
+High-contrast themes are only tested, under Chromium's emulation of a light and a dark one. Scripts take pictures of each screen, and check that every word and mark has a contrast of 3 to 1 with its ground, and that every state shows.
 
 ## The code
 

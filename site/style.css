@@ -85,3 +85,8 @@ dialog.sheet-of-paper {
   h2 { font: 700 1.5rem var(--font-heading) }
   h3 { font: 700 1.15rem var(--font-heading) }
 }
+
+/* A control that paints itself under a high-contrast theme would keep the usual ring too. */
+@media (forced-colors: active) {
+  :focus-visible { outline-color: Highlight }
+}

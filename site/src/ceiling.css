@@ -92,3 +92,20 @@
 @keyframes ring {
   to { scale: 1.2; opacity: 0 }
 }
+
+/* A high-contrast theme fills in the selected tile, and frames those that are sounding. */
+@media (forced-colors: active) {
+  .ceiling .tile { --halo: Canvas !important; transition: none }
+
+  .tile[aria-current="true"] {
+    --halo: Highlight !important;
+    color: HighlightText !important;
+    background: Highlight !important;
+    box-shadow: none;
+
+    span { color: inherit !important; border-color: currentColor }
+  }
+
+  .sounding::before { content: ""; position: absolute; inset: -4px; border: 4px solid CanvasText; border-radius: 8px }
+  .hinted::after { inset: 1px; border: 2px dashed; border-radius: 4px }
+}

@@ -53,3 +53,10 @@
   .prompt p { position: absolute; width: 1px; height: 1px; overflow: hidden; clip-path: inset(50%) }
   .prompt label { grid-area: 1 / 4 / 2 / 7; justify-self: center }
 }
+
+@media (forced-colors: active) {
+  .choice[aria-pressed="true"] { color: HighlightText; background: Highlight }
+  .choice.ruled-out { color: GrayText }
+  .ruled-out :global(svg) { opacity: 0.55 }
+  .ruled-out::after { inset-block: calc(50% - 1.5px); background: CanvasText }
+}

@@ -24,3 +24,9 @@ text { text-anchor: middle; dominant-baseline: central; font-weight: 700 }
   .detailed .caption { font-size: 21px; translate: 0 -9px }
   .detail { font-size: 19px; translate: 0 3px }
 }
+
+/* A high-contrast theme recolors text and grounds, but not a drawing's own paint. */
+@media (forced-colors: active) {
+  .single, .crowded { fill: currentColor }
+  .blank, .silent, .hours, .cannot { opacity: 1 }
+}

@@ -26,3 +26,8 @@ h2 { margin: 0; font: italic 700 1.6rem / 1.25 var(--font-heading); outline: non
 footer { display: flex; flex-wrap: wrap; gap: 0.4rem; margin-top: 0.4rem }
 footer > :first-child { min-width: 6rem }
 footer .primary { margin-left: auto }
+
+@media (forced-colors: active) {
+  .waiting { font-style: italic; opacity: 0.55 }
+  .now { forced-color-adjust: none; color: HighlightText; background: Highlight }
+}

@@ -43,8 +43,8 @@ pub view Help(on.close) {
       "Once you've found a leak, turn on " <b>"Take out my leaks"</b> " to hear past it. "
       <b>"Yours"</b> ", which plays your marks, gives way to " <b>"Others"</b> ", which plays the "
       "pan without them. Each marked leak takes one drip away on its beats, right or wrong. Where "
-      "you've marked more drips than a silent or single beat has, it's silent, and flagged in red "
-      "for " <b>"too many"</b> "."
+      "you've marked more drips than a silent or single beat has, it's silent, and its box is "
+      "filled in for " <b>"too many"</b> "."
     </p>
     <p>
       "Others counts every crowded beat as two drips, though it may have more. One marked drip "

@@ -47,3 +47,9 @@ text {
 
 .matched { fill: var(--moss); stroke: #d6f5df; stroke-width: 1.2 }
 .matched path { stroke-width: 2.6; stroke-linecap: round; stroke-linejoin: round }
+
+/* A pan is a picture with its own ground, so it keeps its colors in a high-contrast theme. */
+@media (forced-colors: active) {
+  svg { forced-color-adjust: none; color: var(--drop) }
+  svg :global(.crowded) { fill: var(--crowded) }
+}

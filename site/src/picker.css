@@ -36,3 +36,7 @@ text { fill: var(--paper); font-size: 14px; text-anchor: middle }
   .street { grid-template-columns: repeat(3, minmax(0, 1fr)) }
   .weathers { grid-template-columns: repeat(2, minmax(0, 1fr)) }
 }
+
+@media (forced-colors: active) {
+  small { color: inherit }
+}

@@ -42,13 +42,18 @@
 :is(.guess, .others) .cell { border-bottom: 1px solid var(--rule) }
 .cell.extra { --single: white; --crowded: white; color: white; background: #c2372a }
 .cell.may-be-more { position: relative; background: #ffe8b8 }
+.may-be-more :global(svg) { translate: -2px 3px }
 
 .may-be-more::before {
   content: "+";
   position: absolute;
-  inset: 0 1px auto auto;
-  color: var(--ink);
-  font: 700 0.85rem / 0.8 var(--font-sans);
+  inset: 0 0 auto auto;
+  width: 11px;
+  border-radius: 0 0 0 7px;
+  color: var(--paper);
+  background: var(--ink);
+  font: 700 12px / 11px var(--font-sans);
+  text-align: center;
 }
 
 .cell.now { box-shadow: inset 0 0 0 2px #f0a534 }
@@ -89,4 +94,29 @@
   .others .play :global(svg) { width: 0.55rem }
   .legend em { width: 100% }
   .direction { display: none }
+}
+
+/* A high-contrast theme has few colors, so each state has a shape of its own. */
+@media (forced-colors: active) {
+  .strip .play[aria-pressed="true"],
+  .numbers .tried { forced-color-adjust: none; color: HighlightText; background: Highlight }
+
+  .strip .cell {
+    forced-color-adjust: none;
+    border-color: CanvasText !important;
+    color: CanvasText;
+    background: Canvas !important;
+  }
+
+  .strip .cell.tried { box-shadow: inset 2px 0 Highlight, inset -2px 0 Highlight }
+  .strip .cell.extra { color: Canvas; background: CanvasText !important }
+
+  .strip .cell.now {
+    z-index: 1;
+    border-radius: 3px;
+    box-shadow: 0 0 0 3px Highlight, inset 0 0 0 1px Highlight, inset 0 0 0 3px Canvas;
+  }
+
+  .may-be-more::before { color: Canvas; background: CanvasText }
+  .hinted::after { inset: -6px -4px; z-index: 1; border: 3px dashed CanvasText; pointer-events: none }
 }
