@@ -2,14 +2,13 @@
 // Listens to what the built page really puts out. The tests in site/src use a fake speaker.
 import assert from "node:assert/strict"
 import { test } from "node:test"
-import { audible, firstTempest, fourthAttic, marking, metronome, record, strip, takeOutMyLeaks } from "./support/recording.mjs"
+import { audible, firstTempest, fourthAttic, marking, metronome, record, strip, takeOutMyLeaks, tempo, tempos } from "./support/recording.mjs"
 
 const rowA = "X..oo.o.oo.."
 
-for (const [position, lengthMs] of [520, 360, 240].entries()) {
+for (const lengthMs of tempos) {
   test(`a pan plays its strip in strict time, at ${lengthMs} ms a beat`, async () => {
-    const tempo = `[aria-label="Tempo"] > :nth-child(${position + 1})`
-    const wave = await record("/?attic=4", [tempo, "#pan-A", 25 * lengthMs])
+    const wave = await record("/?attic=4", [tempo(lengthMs), "#pan-A", 25 * lengthMs])
     const beats = wave.beats(24, lengthMs)
     assert.equal(strip(beats), rowA + rowA)
     assert.deepEqual([...beats.keys()].filter(beat => beats[beat].hasTone(150)), [0, 12])

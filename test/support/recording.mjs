@@ -92,6 +92,10 @@ export function strip(beats) {
   return beats.map(beat => drips(beat) || ".").join("")
 }
 
+// A tempo goes by the length of its beat, in milliseconds.
+export const tempos = [520, 360, 240]
+export const tempo = lengthMs => `[aria-label="Tempo"] > :nth-child(${tempos.indexOf(lengthMs) + 1})`
+
 export const writtenStrips = ".controls label:nth-child(1) input"
 export const metronome = ".controls label:nth-child(2) input"
 export const takeOutMyLeaks = ".controls label:nth-child(3) input"
