@@ -2,7 +2,7 @@
 // Listens to the built page on a device that stalls, or is slow to synthesize.
 import assert from "node:assert/strict"
 import { test } from "node:test"
-import { audible, firstTempest, fourthAttic, marking, record } from "./support/recording.mjs"
+import { firstTempest, fourthAttic, marking, record } from "./support/recording.mjs"
 
 // The metronome alone, in the first attic's dry row. The knock is left out, since it rings longer.
 async function gapsBetweenTicks(steps) {
@@ -33,8 +33,7 @@ async function assertSameWhenSlow(address, start, slowSynthesis) {
     }),
   )
 
-  const index = quick.samples.findIndex((sample, i) => !(Math.abs(sample - slow.samples[i]) < audible))
-  assert.equal(index, -1, `It differs ${Math.round(1000 + (index * 1000) / quick.sampleRate)} ms in.`)
+  assert.equal(quick.firstDifferenceMs(slow), undefined)
 }
 
 test("a dense piece keeps time on a device that takes 24 ms over each new pitch", async () => {

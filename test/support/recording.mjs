@@ -31,6 +31,12 @@ class Wave {
     return (index * 1000) / this.sampleRate
   }
 
+  // This is undefined if the two sound the same.
+  firstDifferenceMs(other) {
+    const index = this.samples.findIndex((sample, i) => !(Math.abs(sample - other.samples[i]) < audible))
+    return index < 0 ? undefined : Math.round((index * 1000) / this.sampleRate)
+  }
+
   // The time from each sound to the next, for those that die away within `ringMs`.
   gapsMs(ringMs) {
     const onsets = [this.onsetMs()]
