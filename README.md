@@ -49,7 +49,7 @@ And these are the other rules:
 These must always hold:
 
 - Others tells you nothing, in writing, flags or sound, that the pan's strip and your marks don't. Two pans with the same strip give the same Others for any marks.
-- Whatever Others writes is what it plays, beat for beat.
+- Whatever Others writes is what it plays, beat for beat, from half a second after the last change of marks.
 - The switch changes none of your work, and no pan's own sound.
 
 And these are the other rules:
@@ -60,6 +60,17 @@ And these are the other rules:
 - **A silent or single beat with more drips marked than it has** is silent, and flagged "too many".
 - **With Written strips off,** Others still plays, but its beats are blank, have no flags and can't be tapped.
 - **Turning the switch stops Yours or Others,** even if it's turned in another tab. Anything else plays on. It's no step for Undo.
+
+## Keeping time
+
+This must always hold:
+
+- A pan, Yours or Others keeps strict time through any hold-up of the page of 300 ms or less, at any tempo.
+
+And these are the other rules:
+
+- **The sound may take half a second** to follow a change of marks, tempo or metronome, since each beat is sent to the speaker 450 ms ahead. What's written changes at once.
+- **Starting, stopping and changing pans** take about a tenth of a second at most, and the playhead stays with the sound.
 
 ## High-contrast themes
 
@@ -98,7 +109,7 @@ And these are the other rules:
 - On a phone, a hint is below the choices, so showing it can scroll the top tiles out of view.
 - The playhead doesn't allow for the delay of wireless headphones, which could be most of a brisk beat.
 - A browser that's killed may lose its last minute of work.
-- A very slow device may play late.
+- A hold-up of over 300 ms may stretch one beat.
 
 ## The rules, and what's proved
 
@@ -113,7 +124,7 @@ The proofs are about how each rule is worked out. How the page uses those answer
 | Others is the pan without your leaks. | Each beat is the pan's drips less the marked ones, with a crowded beat counted as two. It may be more just when it's crowded and has a marked drip, and has too many just when it isn't crowded and more are marked than it has. If your marks on that line are right, no beat has too many or a drip that isn't there, and each unflagged beat is just what the remaining tiles would sound like alone (`attic`). Crossings and jots don't count as marks (`sheet`). | |
 | Others tells no more than the strip and your marks. | For any marks, two pans with the same strip give Others the same beats and flags (`attic`), and the same sounds (`track`). | |
 | Take out my leaks changes no work, and no pan's sound. | Only that the switch itself never saves an attic's work (`preferences`). | That nothing else reacts to the switch by changing your work, Undo, a hint or a pan's sound. That it's kept, and stops Yours and Others and nothing else. |
-| The beats keep time. | A beat never starts earlier than it was planned (`speaker`). The list of sounds to make in advance has every one that will be played (`track`). | That each beat is planned for when the last one ends, that those sounds are ready in time, and that a stall stretches only one beat. |
+| The beats keep time. | A beat never starts earlier than it was planned (`speaker`). The speaker is told to drop its waiting beats whenever a track is stopped, and before another plays (`player`). The list of sounds to make in advance has every one that will be played (`track`). | That each beat is planned for when the last one ends, that those sounds are ready in time, that a hold-up of 300 ms changes nothing and a longer one stretches only one beat, that the speaker does drop those beats, that changes are followed in half a second, and that the playhead stays with the sound. |
 | The metronome marks beat 1, and can't be taken for a drip. | With the metronome, a pan, **Yours** and **Others** have a knock on beat 1 and a tick on every other beat. Without it, they have only drips (`sound`, `track`). | That the knock is over an octave below either drip, and faint on a speaker with no bass, and that the tick is fainter still. |
 | No puzzle depends on finer differences in loudness. | No other attic of its size has the same clues as a puzzle's answer (`puzzle`, `solver`). You win exactly when your marks are that answer, with unmarked tiles counting as dry (`puzzle`, `sheet`). | That a plink and a splash differ in pitch, with about the same energy. |
 | The solved attic is the piece. | It lasts eight bars (`track`). Every note is a real drip, and no drip is struck twice. If there's a leak, no bar is silent. A pan that has joined plays all of its drips to the end, and by the third bar all have joined (`piece`). | The order in which the pans join, the pitches, the tuning and the playing, and that ten pans at once don't clip. |
@@ -131,7 +142,7 @@ A solver that never guesses checks each attic every time it's made into a puzzle
 
 The proofs don't rule out a crash or a hang, and they take Stet's libraries on trust. Those about what the speaker is given, the switch and saving also rely on Stet's experimental model of a page.
 
-The page tests listen through a fake speaker. The scripts in test/ listen to the real one, by rendering the built page's Web Audio offline in Chromium. Its timers run a little late, and a test can stall the page or slow its synthesis. They don't measure real speed. By hand, a dense piece kept time with the processor slowed four times, though it took a second to start. At six times, about one beat in seven came late, since the page fell behind by more than the speaker's lead of 90 ms. Nobody has yet judged the sound by ear.
+The page tests listen through a fake speaker. The scripts in test/ listen to the real one, by rendering the built page's Web Audio offline in Chromium. Its timers run a little late, and a test can stall the page or slow its synthesis. They don't measure real speed. By hand, in real time, a pan kept time at each tempo through eight hold-ups of 300 ms. With the processor slowed four times, a pan at Steady and Yours at Brisk kept time through 20 marks. At that speed, a dense piece took a second to start. Nobody has yet judged the sound by ear.
 
 High-contrast themes are only tested, under Chromium's emulation of a light and a dark one. Scripts take pictures of each screen, and check that every word and mark has a contrast of 3 to 1 with its ground, and that every state shows.
 

@@ -1,5 +1,5 @@
 import test_tabs { BrowserTab, css, open_tab, wait }
-import ./listening { FakeSpeaker, beats_played }
+import ./listening { FakeSpeaker, beats_heard, beats_played }
 import ./reading { agree, mark, marks, strip }
 import ./sound { Sound }
 import ./speaker { Speaker }
@@ -38,7 +38,7 @@ test "the piece starts by itself, brings the pans in, and ends after eight bars"
 test "the piece keeps its own tempo, and the speaker is given its pitches" {
   _ = solve_fourth_attic()
   wait(190ms * 12 + 100ms)
-  expect Speaker.play.calls.map(call => call.args.length_ms) == List.filled(13, 190)
+  expect beats_heard().map(beat => beat.length_ms) == List.filled(13, 190)
   expect beats_played()[0] == [Sound.tuned(74)]
   expect beats_played()[12] == [Sound.tuned(59), Sound.tuned(81)]
 }
@@ -55,11 +55,13 @@ test "the pans that are struck light up" {
 
 test "a solved attic stays solved after a reload, and waits to be played" {
   tab = solve_fourth_attic()
+  tab.click("Stop")
   tab.reload()
   played = beats_played().size
   wait(2s)
   expect beats_played().size == played
   tab.click("Play it")
+  wait(100ms)
   expect beats_played().size == played + 1
 }
 

@@ -1,19 +1,46 @@
-// A speaker for tests, and helpers that write down what it was given.
+// A speaker for tests, and helpers that write down what it has played so far.
 import test_tabs { BrowserTab, wait }
 import ./sound { Sound }
 import ./speaker { Speaker }
 
-pub data FakeSpeaker {}
+with Speaker = FakeSpeaker {}
+
+pub data SentBeat { sounds: List<Sound>, length_ms: Int, start: Moment }
+
+// It keeps time as the real one does. `beats` leaves out those that were dropped.
+//
+// A page that's unloading can't reach a fake, so stop the sound before a reload or a visit.
+pub shared type FakeSpeaker { pub beats: List<SentBeat> = [], pub next_start: Moment? = none }
 
 pub FakeSpeaker is Speaker {
   fn wake(self) -> Speaker.wake { :ready }
 
+  fn hush(edit self) {
+    now = Clock.now()
+    @beats.retain(beat => beat.start <= now)
+    @next_start = none
+  }
+
   fn prepare(self, _sounds: [Sound]) {}
 
-  fn play(self, _sounds: [Sound], _length_ms: Int) -> Duration { speaker.lead }
+  fn play(edit self, sounds: [Sound], length_ms: Int) -> Duration {
+    now = Clock.now()
+    start = @next_start else (now + speaker.start_delay)
+    @beats.push(SentBeat { sounds, length_ms, start })
+    @next_start = start + Duration.from_ms(length_ms)
+
+    // During a wait, a fake's clock lags the page's by one timer. So this takes a beat that the
+    // page has waited to send as being on time. The scripts in test/ check that it is.
+    min(start - now, speaker.lead)
+  }
 }
 
-pub fn beats_played() -> List<List<Sound>> { Speaker.play.calls.map(call => call.args.sounds) }
+pub fn beats_heard() -> List<SentBeat> {
+  now = Clock.now()
+  Speaker.beats.filter(beat => beat.start <= now)
+}
+
+pub fn beats_played() -> List<List<Sound>> { beats_heard().map(beat => beat.sounds) }
 
 // Clicks a control, and writes the drips of the first twelve beats that follow as a strip.
 pub fn listen(tab: BrowserTab, control: Str) -> Text {

@@ -1,6 +1,6 @@
 // The Take out my leaks switch, and the Others strips that it shows.
 import test_tabs { BrowserTab, css, open_blank_tab, open_tab, wait }
-import ./listening { FakeSpeaker, beats_played, drip_in, listen }
+import ./listening { FakeSpeaker, beats_heard, beats_played, drip_in, listen }
 import ./reading { cross_off, mark, marks, matched_pans, others, ring, solve, strip }
 import ./samples { attic_of }
 import ./speaker { Speaker }
@@ -128,7 +128,7 @@ test "it has the tempo, the only playhead, and its line's tiles lit" {
   tab.click("Slow")
   tab.click("Listen to others for column 1")
   wait(520ms * 5 + 200ms)
-  expect Speaker.play.calls.map(call => call.args.length_ms) == List.filled(6, 520)
+  expect beats_heard().map(beat => beat.length_ms) == List.filled(6, 520)
   expect tab.name_of(css("#others-1 .now")) == "Beat 6: single"
   expect tab.count(css(".now, .playhead")) == 1
   expect tab.texts(css(".sounding .name")) == ["A1", "B1"]

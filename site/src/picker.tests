@@ -38,6 +38,7 @@ test "going back to a smaller attic leaves the sound, the selection and the hist
   mark(tab, "D4", "2@1")
   tab.click("Rule out")
   tab.click("Play row D")
+  wait(100ms)
   tab.back()
   wait(2s)
   expect beats_played().size == 1
@@ -102,7 +103,7 @@ test "Unfinished lists the fresh attics that have any work, until they're erased
   expect open_unfinished(tab) == ["Drizzle No. 3", "Tempest No. 10"]
   tab.click("Drizzle No. 3")
   solve(tab, Weather.drizzle.puzzle(3).answer)
-  if each(true, false) { tab.press("ctrl+z") }
+  if each(true, false) { tab.press("ctrl+z") } else { tab.click("Stop") }
   expect open_unfinished(tab) == ["Tempest No. 10"]
   tab.reload()
   expect open_unfinished(tab) == ["Tempest No. 10"]

@@ -15,6 +15,11 @@ pub var has_no_sound = false
 // How many beats of the track came before the one that's being heard.
 pub var step: Size? = none
 
+data SentBeat { position: Size, start: MonotonicTime }
+
+// The beats that the speaker has been given, and that the playhead has yet to reach.
+var to_come = List<SentBeat>()
+
 pub live line: Line? = if @playing is some(:clue(heard) | :guess(heard) | :others(heard)) {
   heard
 } else {
@@ -43,8 +48,17 @@ pub fn toggle(track: Track) {
 }
 
 pub fn stop() {
+  claim if old @playing is not none { Speaker.hush called }
+
+  if @playing is none { return }
   play.stop()
   @playing = none
+  drop_beats_to_come()
+}
+
+fn drop_beats_to_come() {
+  Speaker.hush()
+  @to_come.clear()
   @step = none
 }
 
@@ -64,28 +78,49 @@ pub action play(track: Track) {
     if last Speaker.wake returned :ready { Speaker.play.calls.size == position }
   }
 
+  // Nothing is left over from the track before.
+  claim before Speaker.play(_, _) { Speaker.hush called }
+
   @playing = track
-  @step = none
+  drop_beats_to_come()
   has_sound = await Speaker.wake() is :ready
   @has_no_sound = not has_sound
   if has_sound { Speaker.prepare(track.repertoire(game.guess)) }
 
   var next: Size = 0
+  var due_in = speaker.start_delay
   while track.sounds_at(next, game.puzzle, game.guess, preferences.has_metronome) is some(sounds) {
     invariant if has_sound { Speaker.play.calls.size == next }
 
     length = if track == :piece { piece_beat_length } else { preferences.tempo.beat_length }
 
     // The speaker keeps the time, so after a stall the beats carry on from wherever it has got to.
-    delay = if has_sound { Speaker.play(sounds, length.ms()) } else { speaker.lead }
-    next_due = Clock.monotonic() + delay + length - speaker.lead
-    await sleep(delay)
-    @step = next
+    if has_sound { due_in = Speaker.play(sounds, length.ms()) }
+    @to_come.push(SentBeat { position: next, start: Clock.monotonic() + due_in })
     next += 1
-    await sleep(next_due - Clock.monotonic())
+    due_in += length
+
+    // A beat that's within the lead goes at once, since any wait would let in a hold-up.
+    if due_in > speaker.lead {
+      await sleep(due_in - speaker.lead)
+      due_in = speaker.lead
+    }
   }
 
+  await sleep(due_in)
   @playing = none
+}
+
+task move_playhead {
+  run while @to_come.first() is some(first)
+
+  await sleep(first.start - Clock.monotonic())
+
+  // After a hold-up, more than one beat may have started.
+  now = Clock.monotonic()
+  reached = @to_come.last_where(beat => beat.start <= now) else first
+  @step = reached.position
+  @to_come.retain(beat => beat.position > reached.position)
 }
 
 task stop_when_unsolved {

@@ -1,5 +1,5 @@
 import test_tabs { css, open_tab, wait }
-import ./listening { FakeSpeaker, beats_played, drip_in, listen, metronome_in }
+import ./listening { FakeSpeaker, beats_heard, beats_played, drip_in, listen, metronome_in }
 import ./reading { mark, ring }
 import ./sound { Sound }
 
@@ -38,8 +38,10 @@ test "the metronome knocks on beat 1, and can be turned off in the middle of a l
   tab.click("Play row B")
   wait(500ms)
   tab.click("Metronome")
-  wait(360ms)
-  expect beats_played() == [[Sound.knock], [Sound.tick], []]
+  wait(360ms * 3)
+
+  // The third beat starts within half a second of the change.
+  expect beats_played() == [[Sound.knock], [Sound.tick], [Sound.tick], [], []]
 }
 
 test "a pan, yours and others all knock on beat 1 of each loop, unless the metronome is off" {
@@ -64,6 +66,7 @@ test "a pan, yours and others all knock on beat 1 of each loop, unless the metro
 test "going to another attic stops the dripping, and its pans then play its own leaks" {
   tab = open_tab("/?attic=4")
   tab.click("Play row A")
+  wait(100ms)
   tab.click("Attics")
   tab.click("1. First Drop")
   wait(5s)
@@ -78,12 +81,13 @@ test "the tempo sets the length of a beat, and is remembered" {
   tab.reload()
   tab.click("Play row A")
   wait(5s)
-  expect Speaker.play.calls.map(call => call.args.length_ms) == List.filled(count, length)
+  expect beats_heard().map(beat => beat.length_ms) == List.filled(count, length)
 }
 
 test "hiding the tab stops the dripping" {
   tab = open_tab("/")
   tab.click("Play row A")
+  wait(100ms)
   tab.hide()
   wait(5s)
   expect beats_played().size == 1

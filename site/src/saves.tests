@@ -18,6 +18,7 @@ fn tab_with_work(saver: Saver) -> BrowserTab {
     :this_page => for (id, name, code) in [(1, "A2", "4@1"), (4, "A1", "3@1"), (5, "A1", "-")] {
       tab.visit("/?attic={id}")
       mark(tab, name, code)
+      if id == 1 { tab.click("Stop") }
     }
   }
 

@@ -3,13 +3,19 @@ import browser
 import ./sound { Sound }
 import ./synth
 
-// Each beat is sent this far ahead, so that a timer that's a little late can't upset the rhythm.
-pub const lead = 90ms
+// Each beat is sent this far ahead, so the page can be held up for 300 ms with time to spare. It
+// has to stay under half a second, which is how long the sound may take to follow a change.
+pub const lead = 450ms
+
+// A run's first beat sounds this soon, and so does one that was sent too late for its time.
+pub const start_delay = 90ms
 
 pub port Speaker {
-  // Begins a new run of beats, and drops any of the last run's that haven't sounded yet. A browser
-  // only allows the first run after a click or a key press.
+  // A browser only allows the first sound after a click or a key press.
   wake() within 2s -> ready | unavailable
+
+  // Ends the run of beats, and drops any that haven't sounded yet. The rest ring on.
+  hush()
 
   // Synthesizes sounds ahead of time, since a slow device can't do that between two beats.
   prepare(sounds: [Sound])
@@ -22,6 +28,8 @@ pub data WebAudio {}
 
 pub WebAudio is Speaker {
   fn wake(self) -> Speaker.wake { await resume() }
+
+  fn hush(self) { drop_cues() }
 
   fn prepare(self, sounds: [Sound]) { record_missing(sounds) }
 
@@ -46,14 +54,18 @@ var cues = List<Cue>()
 fn resume() -> Speaker.wake {
   if @opened is none { @opened = open_output() }
   output = @opened else return :unavailable
+  await output.context.resume() catch _ { return :unavailable }
+  :ready
+}
+
+fn drop_cues() {
+  output = @opened else return
   for cue in @cues {
     if cue.start > output.context.current_time { cue.source.stop() }
   }
 
   @cues.clear()
   @next_beat = 0.0
-  await output.context.resume() catch _ { return :unavailable }
-  :ready
 }
 
 fn schedule(sounds: [Sound], seconds: F64) -> Duration {
@@ -78,7 +90,7 @@ fn start_time(planned: F64, now: F64) -> F64 {
   // No beat cuts the one before it short.
   claim not (result < planned)
 
-  if now < planned { planned } else { now + F64(lead.ms()) / 1000.0 }
+  if now < planned { planned } else { now + F64(start_delay.ms()) / 1000.0 }
 }
 
 // The limiter keeps a dozen pans that are struck at once from clipping.

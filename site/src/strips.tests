@@ -32,8 +32,10 @@ test "a mark that's made while yours is playing joins in" {
   wait(360ms * 3 + 200ms)
   expect tab.name_of(css(".now")) == "Beat 4: silent"
   mark(tab, "A1", "2@1")
-  wait(360ms * 4)
-  expect beats_played().map(sounds => drip_in(sounds)).join("") == "....o.o."
+  wait(360ms * 6)
+
+  // Beat 5 starts within half a second of the mark.
+  expect beats_played().map(sounds => drip_in(sounds)).join("") == "......o.o."
 }
 
 test "pointing at a rhythm lights its beats, and otherwise the mark's are lit" {
