@@ -103,3 +103,40 @@ test "a browser with no sound says so, and still shows the beat" {
   tab.click("Play row B")
   expect tab.count(css(".alert")) == 0
 }
+
+fn is_sounding() -> Bool {
+  count = beats_played().size
+  wait(400ms)
+  beats_played().size > count
+}
+
+test "yours stops for good once the selected tile has left its line" {
+  tab = open_tab("/?attic=3")
+  tab.click("Listen to yours for row A")
+  for (name, plays_on) in [("A2", true), ("B2", false), ("A1", false)] {
+    tab.click(css("#tile-{name}"))
+    expect is_sounding() == plays_on
+  }
+}
+
+test "so does others when an arrow moves it, but a pan plays on" {
+  tab = open_tab("/?attic=3")
+  tab.click("Take out my leaks")
+  tab.click("Listen to others for column 1")
+  for (key, plays_on) in [("down", true), ("right", false)] {
+    tab.press(key)
+    expect is_sounding() == plays_on
+  }
+
+  tab.click("Play row A")
+  tab.click(css("#tile-B1"))
+  expect is_sounding()
+}
+
+test "a hint that selects a tile in another row stops yours" {
+  tab = open_tab("/?attic=3")
+  tab.click("Listen to yours for row A")
+  expect is_sounding()
+  tab.click("Hint")
+  expect tab.is_visible("Tile B1") and not is_sounding()
+}
