@@ -1,6 +1,8 @@
-import test_tabs { css, open_tab, wait }
+import json
+import test_tabs { BrowserTab, css, open_tab, wait }
 import ./listening { FakeSpeaker, beats_heard, beats_played, drip_in, listen, metronome_in }
 import ./reading { mark, ring }
+import ./samples { Scribble, scribbled, tile_of }
 import ./sound { Sound }
 
 with test_tabs, Speaker = FakeSpeaker {}
@@ -139,4 +141,53 @@ test "a hint that selects a tile in another row stops yours" {
   expect is_sounding()
   tab.click("Hint")
   expect tab.is_visible("Tile B1") and not is_sounding()
+}
+
+type Move = click(Text) | focus(Text) | press(Text) | take_hint | turn_switch | solve_elsewhere
+
+fn make(tab: BrowserTab, move: Move) {
+  match move {
+    :click(name) => tab.click(css("#tile-{name}"))
+    :focus(name) => tab.focus(css("#tile-{name}"))
+    :press(key) => tab.press(key)
+    :take_hint => tab.click("Fill in B1 for me")
+    :turn_switch => tab.click("Take out my leaks")
+    :solve_elsewhere => {
+      leaks = [(0, "4@3"), (1, "2@2"), (3, "6@5")]
+      work = scribbled(leaks.map(((spot, code)) => Scribble.mark(spot, tile_of(code))))
+      tab.store(:local, "sheet/3", json.encode(work))
+    }
+  }
+}
+
+test "whatever happens, yours or others sounds just while it's on screen, and a pan plays on" {
+  set_time_limit(120s)
+  control = each(
+    "Listen to yours for row A",
+    "Listen to yours for column 1",
+    "Listen to others for row A",
+    "Listen to others for column 1",
+    "Listen to row A",
+  )
+  move = each(
+    Move.click("A2"),
+    :click("B1"),
+    :focus("B2"),
+    :press("down"),
+    :press("right"),
+    :press("h"),
+    :press("d"),
+    :take_hint,
+    :turn_switch,
+    :solve_elsewhere,
+  )
+  tab = open_tab("/?attic=3")
+  if control.contains("others") { tab.click("Take out my leaks") }
+  tab.click("Hint")
+  tab.click(css("#tile-A1"))
+  tab.click(control)
+  expect is_sounding()
+  make(tab, move)
+  is_on_screen = tab.count(css(".play[aria-label='{control}']")) > 0
+  expect is_sounding() == (is_on_screen or control == "Listen to row A")
 }
