@@ -5,6 +5,7 @@ A listening puzzle. Rain is coming through a grid of ceiling tiles, and each row
 - **Attics** has a tour of twelve, endless fresh ones in four strengths of weather, and one for each day. The page's address names the attic, so it can be shared.
 - **Yours** plays what your marks would sound like. A pan gets a green check when the two agree, though the marks may still be on the wrong tiles. A tile with no mark counts as dry.
 - Turn on **Take out my leaks**, and Yours gives way to **Others**, which is the pan without the leaks that you've marked.
+- Yours or Others stops once its strip has gone: the selected tile is no longer in its line, however it moved, or the attic is solved, even in another tab. Pans and the piece play on.
 - Turn off **Written strips** to play by ear, and tap the blank beats to jot down what you hear.
 - **Rule out**, or a right click, crosses off a rhythm, and **Use silences** crosses off all that a tile's silences forbid. **Hint** points out a mistake or explains one step.
 - **How to play** lists the keys. With Rule out off, a number key skips the rhythms that you've ruled out, and only the arrows, Undo and Redo repeat when held.
@@ -120,7 +121,7 @@ The proofs are about how each rule is worked out. How the page uses those answer
 | A tile is dry, or drips every 2, 3, 4 or 6 beats. | A dry tile never drips. A leak has one of those spacings, starts on its first beat and keeps its spacing all the way round the loop (`rhythm`). | That all four spacings are offered. |
 | Each row and column drips into its own pan. | Every tile is counted once in its row's pan, once in its column's, and in no other (`grid`). | |
 | A clue says only silent, single or crowded. | Those mean no drips, one, and two or more among the tiles of that row or column (`attic`). | |
-| The sound and the strip come from the same counts. | A single beat has one plink, a crowded beat one splash, and a silent beat neither (`sound`). A pan, **Yours** and **Others** each take their sounds from their own strip, round and round from beat 1 (`track`). The speaker is given just those sounds, in order, with no beat skipped or repeated (`player`, `app`). | That they come out of the real speaker as the right sounds, follow your marks while they play, and stop when something else is played. |
+| The sound and the strip come from the same counts. | A single beat has one plink, a crowded beat one splash, and a silent beat neither (`sound`). A pan, **Yours** and **Others** each take their sounds from their own strip, round and round from beat 1 (`track`). The speaker is given just those sounds, in order, with no beat skipped or repeated (`player`, `app`). | That they come out of the real speaker as the right sounds, follow your marks while they play, and stop when something else is played, or when the strip of Yours or Others goes. |
 | Others is the pan without your leaks. | Each beat is the pan's drips less the marked ones, with a crowded beat counted as two. It may be more just when it's crowded and has a marked drip, and has too many just when it isn't crowded and more are marked than it has. If your marks on that line are right, no beat has too many or a drip that isn't there, and each unflagged beat is just what the remaining tiles would sound like alone (`attic`). Crossings and jots don't count as marks (`sheet`). | |
 | Others tells no more than the strip and your marks. | For any marks, two pans with the same strip give Others the same beats and flags (`attic`), and the same sounds (`track`). | |
 | Take out my leaks changes no work, and no pan's sound. | Only that the switch itself never saves an attic's work (`preferences`). | That nothing else reacts to the switch by changing your work, Undo, a hint or a pan's sound. That it's kept, and stops Yours and Others and nothing else. |

@@ -129,16 +129,19 @@ task stop_when_unsolved {
   stop()
 }
 
-// This follows the preference and not the switch, since another tab may turn it.
-task stop_when_its_strip_gives_way {
+// This follows what's on screen and not the controls, since another tab may turn the switch or
+// solve the attic.
+task stop_when_its_strip_has_gone {
   run while match @playing {
-    some(:guess(_)) => preferences.takes_out_leaks
-    some(:others(_)) => not preferences.takes_out_leaks
+    some(:guess(heard)) => not has_strips(heard) or preferences.takes_out_leaks
+    some(:others(heard)) => not has_strips(heard) or not preferences.takes_out_leaks
     else => false
   }
 
   stop()
 }
+
+fn has_strips(heard: Line) -> Bool { not game.is_solved and game.selected_lines.has(heard) }
 
 task stop_on_leaving {
   restart on game.level
