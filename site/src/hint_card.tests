@@ -189,6 +189,28 @@ test "a hint waits for its one option to be marked, and goes at any mark" {
   expect words(tab) == ""
 }
 
+test "a hint that has come down to one option stays when all the rest are crossed off" {
+  tab = open_tab("/?attic=4")
+  take_hints(tab, 1)
+  tab.click("Hint")
+  cross_off(tab, "-")
+  tab.press("s")
+  expect words(tab).ends_with("Only every 4 from beat 1 is left for A2.")
+  if each(false, true) { tab.click("Fill in A2 for me") } else { mark(tab, "A2", "4@1") }
+  expect marks(tab)[1] == "every 4 from beat 1" and words(tab) == ""
+  tab.click("Undo")
+  expect marks(tab)[1] == "unknown" and words(tab) == ""
+}
+
+test "a hint that still leaves two options is carried out by using silences" {
+  tab = open_tab("/?attic=4")
+  take_hints(tab, 1)
+  tab.click("Hint")
+  expect words(tab) == fourth_hints[1]
+  tab.press("s")
+  expect words(tab) == ""
+}
+
 test "a hint's button doesn't take off a mark that another tab has made" {
   tab = open_tab("/?attic=4")
   tab.click("Hint")
