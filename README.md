@@ -42,7 +42,7 @@ And these are the other rules:
 - **Within a kind,** a hint takes the step that leaves the fewest options. Ties go to the first tile in reading order, then row before column, then the earliest beat.
 - **A hint selects its tile,** gives its reason, and says what's left, listing up to four options and counting more. Kind 3 names the line, and names and highlights the beat, on its strip and its pan, and the other tile if there's one.
 - **A hint's button** fills in the tile if one option is left, and otherwise crosses off the rest. Either is one step for Undo, and changes only that tile.
-- **A hint stays while it's worked through by hand,** keeps what's left up to date, and goes for good once it's carried out. One that leaves a single option is carried out by marking it.
+- **A hint stays while it's worked through by hand,** keeps what's left up to date, and goes for good once it's carried out. One that leaves a single option, from the start or after your crossings, stays until that's marked.
 - **A hint also goes for good once it no longer follows:** its reason has stopped holding, it would now leave an option that it didn't at first, or its tile has been marked or has had its answer crossed off.
 
 ## Taking out your leaks
@@ -131,7 +131,8 @@ The proofs are about how each rule is worked out. How the page uses those answer
 | The solved attic is the piece. | It lasts eight bars (`track`). Every note is a real drip, and no drip is struck twice. If there's a leak, no bar is silent. A pan that has joined plays all of its drips to the end, and by the third bar all have joined (`piece`). | The order in which the pans join, the pitches, the tuning and the playing, and that ten pans at once don't clip. |
 | A tile must, may or can't drip. | Its options are its mark, or else all that isn't crossed off (`sheet`). Must, may and can't mean that all, only some and none of them drip on that beat (`chance`). | |
 | Use silences keeps the answer, and gives nothing away. | On an unmarked tile of an unsolved attic, it crosses off just the rhythms that drip on a silent beat. With the strips on, that's never the answer. With them off, only your jots say what's silent. It changes no mark, no jot and no other tile, and restores nothing (`silences`). | Finding the jot for a beat. |
-| A hint says nothing false. | It points out a mistake exactly when a tile has a wrong mark or its answer crossed off, and picks such a tile. Any other hint is about an unmarked tile, and its reason fits the clues and your notes. It leaves just the options that its reason allows, and the answer is one of them. A hint that's showing is checked again at each change, and goes if it's no longer true (`hint`, `step`). | Which step is chosen. That a hint stays while it's worked through, and doesn't come back. |
+| A hint says nothing false. | It points out a mistake exactly when a tile has a wrong mark or its answer crossed off, and picks such a tile. Any other hint is about an unmarked tile, and its reason fits the clues and your notes. It leaves just the options that its reason allows, and the answer is one of them. A hint that's showing is checked again at each change, and goes if it's no longer true (`hint`, `step`). | Which step is chosen. |
+| A hint stays until it's carried out. | While it still follows, a hint stays just as long as it leaves one option to mark, or has any to cross off. One about a mistake stays until that's mended (`hint`). | That it doesn't come back. |
 | A hint skips no step. | Unless it points out a mistake, a hint follows from your marks, your crossings and the clues in its reason. No other clue is needed (`step`, `hint`). | |
 | Hints alone solve the attic. | Whatever your notes, a puzzle that isn't solved has a hint. Carrying one out gives its tile the right mark, or else crosses off some of its wrong options, and changes no other tile (`hint`, `no_dead_end`). | That a whole run of hints comes to an end. |
 | Writing one note doesn't lose another. | Marking or ruling out a rhythm changes only that tile's mark and that rhythm's crossing. Marking by a number key changes only the mark, Erase only its tile, and a jot only its beat (`sheet`). | Which rhythm a number key picks, and what a jot becomes. |

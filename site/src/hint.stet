@@ -54,22 +54,6 @@ pub fn find(answer: Attic, sheet: Sheet) -> Hint? {
   Hint.step(found)
 }
 
-// The attic is unsolved, the step's tile is unmarked and its reason holds. What the reason leaves
-// now has the answer, and nothing that the step didn't leave at first.
-spec fn still_follows(given: Step, answer: Attic, sheet: Sheet) -> Bool {
-  sheet.guess(answer.grid) != answer
-    and sheet.notes(given.spot).mark is none
-    and given.reason.holds(answer, sheet, given.spot)
-    and is_left(given, answer, sheet, answer.tiles[given.spot])
-    and every tile: Tile {
-      not is_left(given, answer, sheet, tile) or given.left.has(tile)
-    }
-}
-
-spec fn is_left(given: Step, answer: Attic, sheet: Sheet, tile: Tile) -> Bool {
-  sheet.is_option(given.spot, tile) and given.reason.permits(answer, given.spot, tile)
-}
-
 // What to show of an earlier hint now that the notes may have changed, or none if it should go.
 pub fn Hint.as_it_stands(self, answer: Attic, sheet: Sheet) -> Hint? {
   claim if result is some(standing) { standing.spot() == @spot() }
@@ -85,16 +69,12 @@ pub fn Hint.as_it_stands(self, answer: Attic, sheet: Sheet) -> Hint? {
   // While a hint follows, it stays for as long as there's a tile to fill in or an option to cross
   // off.
   claim if self is :mistake(spot) and is_mistaken(answer, sheet, spot) { result is not none }
-  claim if self is :step(given) and still_follows(given, answer, sheet) {
-    can_fill_in = every tile: Tile {
-      tile == answer.tiles[given.spot] or not is_left(given, answer, sheet, tile)
-    }
-
-    can_cross_off = any tile: Tile {
-      sheet.is_option(given.spot, tile) and not is_left(given, answer, sheet, tile)
-    }
-
-    (result is not none) == (can_fill_in or can_cross_off)
+  claim if self is :step(given) and given.still_follows(answer, sheet) {
+    right = answer.tiles[given.spot]
+    (result is not none)
+      == (sheet.guess(answer.grid) != answer
+        and given.leaves_now(answer, sheet, right)
+        and (given.leaves_only(answer, sheet, right) or given.has_any_to_cross_off(answer, sheet)))
   }
 
   match self {

@@ -275,6 +275,25 @@ fn step_by(reason: Reason, answer: Attic, sheet: Sheet, spot: Spot) -> Step? {
   if is_of_use { Step { spot, reason, left } } else { none }
 }
 
+pub spec fn Step.leaves_now(self, answer: Attic, sheet: Sheet, tile: Tile) -> Bool {
+  sheet.is_option(@spot, tile) and @reason.permits(answer, @spot, tile)
+}
+
+pub spec fn Step.leaves_only(self, answer: Attic, sheet: Sheet, only: Tile) -> Bool {
+  every tile: Tile { @leaves_now(answer, sheet, tile) == (tile == only) }
+}
+
+pub spec fn Step.has_any_to_cross_off(self, answer: Attic, sheet: Sheet) -> Bool {
+  any tile in sheet.options(@spot) { not @reason.permits(answer, @spot, tile) }
+}
+
+// Its tile is unmarked, its reason holds, and it leaves nothing now that it didn't at first.
+pub spec fn Step.still_follows(self, answer: Attic, sheet: Sheet) -> Bool {
+  sheet.notes(@spot).mark is none
+    and @reason.holds(answer, sheet, @spot)
+    and every tile: Tile { not @leaves_now(answer, sheet, tile) or @left.has(tile) }
+}
+
 // The step with what it leaves now, or none if it no longer follows or has been carried out.
 pub fn Step.as_it_stands(self, answer: Attic, sheet: Sheet) -> Step? {
   require @spot < answer.tiles.size
@@ -290,6 +309,12 @@ pub fn Step.as_it_stands(self, answer: Attic, sheet: Sheet) -> Step? {
     result is not none
   }
 
+  claim if @still_follows(answer, sheet) {
+    (result is not none)
+      == (@has_any_to_cross_off(answer, sheet)
+        or any only: Tile { @leaves_only(answer, sheet, only) })
+  }
+
   if sheet.notes(@spot).mark is not none or not @reason.holds(answer, sheet, @spot) { return none }
   options = sheet.options(@spot)
   left = @reason.leaves(answer, @spot, options)
@@ -298,22 +323,10 @@ pub fn Step.as_it_stands(self, answer: Attic, sheet: Sheet) -> Step? {
   }
 
   if not left.all(tile => @left.has(tile)) { return none }
-  prove if @is_true_of(answer, sheet) and @reason == :last_option and options.size == 1 {
-    left.size == 1 and @left.size == 1
-  } by {
-    if @is_true_of(answer, sheet) and @reason == :last_option and options.size == 1 {
-      prove every tile in @left {
-        @left.count(other => other == tile) > 0 and options.has(tile)
-      }
+  prove if left.size == 1 { @leaves_only(answer, sheet, left[0]) }
 
-      prove every tile in @left { tile == options[0] }
-      prove @left.count(other => other == options[0]) == 1
-    }
-  }
-
-  // A step that settles its tile isn't carried out until that's marked.
-  is_settled = @left.size == 1 and left.size == 1
-  if is_settled or left.size < options.size { Step { ..self, left } } else { none }
+  // A step that has come down to one option isn't carried out until that's marked.
+  if left.size == 1 or left.size < options.size { Step { ..self, left } } else { none }
 }
 
 pub fn Step.explain(self, grid: Grid) -> Text {
