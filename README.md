@@ -16,7 +16,7 @@ It's written in Stet, whose pages are experimental. It has only been tried in Ch
 
     stet run --watch      # serves the page
     stet test             # runs the tests
-    stet test --scripts   # also listens to the built page in Chromium
+    stet test --scripts   # also listens to the built page, and looks at it, in Chromium
     stet prove            # proves the claims
     stet release          # writes the site to site/dist
 
@@ -125,14 +125,14 @@ The proofs are about how each rule is worked out. How the page uses those answer
 | Others is the pan without your leaks. | Each beat is the pan's drips less the marked ones, with a crowded beat counted as two. It may be more just when it's crowded and has a marked drip, and has too many just when it isn't crowded and more are marked than it has. If your marks on that line are right, no beat has too many or a drip that isn't there, and each unflagged beat is just what the remaining tiles would sound like alone (`attic`). Crossings and jots don't count as marks (`sheet`). | |
 | Others tells no more than the strip and your marks. | For any marks, two pans with the same strip give Others the same beats and flags (`attic`), and the same sounds (`track`). | |
 | Take out my leaks changes no work, and no pan's sound. | Only that the switch itself never saves an attic's work (`preferences`). | That nothing else reacts to the switch by changing your work, Undo, a hint or a pan's sound. That it's kept, and stops Yours and Others and nothing else. |
-| The beats keep time. | A beat never starts earlier than it was planned (`speaker`). The speaker is told to drop its waiting beats whenever a track is stopped, and before another plays (`player`). The list of sounds to make in advance has every one that will be played (`track`). | That each beat is planned for when the last one ends, that those sounds are ready in time, that a hold-up of 300 ms changes nothing and a longer one stretches only one beat, that the speaker does drop those beats, that changes are followed in half a second, and that the playhead stays with the sound. |
+| The beats keep time. | A beat never starts earlier than it was planned (`speaker`). Stopping a track, or starting one, tells the speaker to drop the beats that are waiting (`player`). The list of sounds to make in advance has every one that will be played (`track`). | That each beat is planned for when the last one ends, that those sounds are ready in time, that a hold-up of 300 ms changes nothing and a longer one stretches only one beat, that the speaker does drop those beats, that changes are followed in half a second, and that the playhead stays with the sound. |
 | The metronome marks beat 1, and can't be taken for a drip. | With the metronome, a pan, **Yours** and **Others** have a knock on beat 1 and a tick on every other beat. Without it, they have only drips (`sound`, `track`). | That the knock is over an octave below either drip, and faint on a speaker with no bass, and that the tick is fainter still. |
 | No puzzle depends on finer differences in loudness. | No other attic of its size has the same clues as a puzzle's answer (`puzzle`, `solver`). You win exactly when your marks are that answer, with unmarked tiles counting as dry (`puzzle`, `sheet`). | That a plink and a splash differ in pitch, with about the same energy. |
 | The solved attic is the piece. | It lasts eight bars (`track`). Every note is a real drip, and no drip is struck twice. If there's a leak, no bar is silent. A pan that has joined plays all of its drips to the end, and by the third bar all have joined (`piece`). | The order in which the pans join, the pitches, the tuning and the playing, and that ten pans at once don't clip. |
 | A tile must, may or can't drip. | Its options are its mark, or else all that isn't crossed off (`sheet`). Must, may and can't mean that all, only some and none of them drip on that beat (`chance`). | |
 | Use silences keeps the answer, and gives nothing away. | On an unmarked tile of an unsolved attic, it crosses off just the rhythms that drip on a silent beat. With the strips on, that's never the answer. With them off, only your jots say what's silent. It changes no mark, no jot and no other tile, and restores nothing (`silences`). | Finding the jot for a beat. |
 | A hint says nothing false. | It points out a mistake exactly when a tile has a wrong mark or its answer crossed off, and picks such a tile. Any other hint is about an unmarked tile, and its reason fits the clues and your notes. It leaves just the options that its reason allows, and the answer is one of them. A hint that's showing is checked again at each change, and goes if it's no longer true (`hint`, `step`). | Which step is chosen. |
-| A hint stays until it's carried out. | While it still follows, a hint stays just as long as it leaves one option to mark, or has any to cross off. One about a mistake stays until that's mended (`hint`). | That it doesn't come back. |
+| A hint stays until it's carried out. | While it still follows and the attic is unsolved, a hint stays just as long as it leaves one option to mark, or has any to cross off. One about a mistake stays until that's mended (`hint`). | That it doesn't come back. |
 | A hint skips no step. | Unless it points out a mistake, a hint follows from your marks, your crossings and the clues in its reason. No other clue is needed (`step`, `hint`). | |
 | Hints alone solve the attic. | Whatever your notes, a puzzle that isn't solved has a hint. Carrying one out gives its tile the right mark, or else crosses off some of its wrong options, and changes no other tile (`hint`, `no_dead_end`). | That a whole run of hints comes to an end. |
 | Writing one note doesn't lose another. | Marking or ruling out a rhythm changes only that tile's mark and that rhythm's crossing. Marking by a number key changes only the mark, Erase only its tile, and a jot only its beat (`sheet`). | Which rhythm a number key picks, and what a jot becomes. |
@@ -146,7 +146,7 @@ The proofs don't rule out a crash or a hang, and they take Stet's libraries on t
 
 The page tests listen through a fake speaker. The scripts in test/ listen to the real one, by rendering the built page's Web Audio offline in Chromium. Its timers run a little late, and a test can stall the page or slow its synthesis. They don't measure real speed. By hand, in real time, a pan kept time at each tempo through eight hold-ups of 300 ms. With the processor slowed four times, a pan at Steady and Yours at Brisk kept time through 20 marks. At that speed, a dense piece took a second to start. Nobody has yet judged the sound by ear.
 
-High-contrast themes are only tested, under Chromium's emulation of a light and a dark one. Scripts take pictures of each screen, and check that every word and mark has a contrast of 3 to 1 with its ground, and that every state shows.
+High-contrast themes are only tested, under Chromium's emulation of a light and a dark one. Scripts take pictures of the ceiling, the notebook, the score, Attics and How to play, at a desktop's size. They check that each word and mark has a contrast of 3 to 1 with its ground, and that each state shows, such as selected, playing or flagged.
 
 ## The code
 
