@@ -10,7 +10,7 @@ A listening puzzle. Rain is coming through a grid of ceiling tiles, and each row
 - **Rule out**, or a right click, crosses off a rhythm, and **Use silences** crosses off all that a tile's silences forbid. **Hint** points out a mistake or explains one step.
 - **How to play** lists the keys. With Rule out off, a number key skips the rhythms that you've ruled out, and only the arrows, Undo and Redo repeat when held.
 - On a phone of 390 by 664, the tiles, both clue strips and all sixteen choices fit on screen together, with tiles and choices at least 36 pixels each way. At a width of 320, a jot's cell is at least 22 pixels wide.
-- Your work is kept in the browser. **Undo** lasts until you reload or leave the attic, or another tab changes that attic.
+- Your work is kept in the browser. **Undo** keeps the last 1,000 steps, until you reload or leave the attic, or another tab changes that attic.
 
 It's written in Stet, whose pages are experimental. It has only been tried in Chromium.
 
@@ -103,7 +103,7 @@ And these are the other rules:
 - **Start over asks first,** unless nothing is written. Undo brings the work back, and a lit lamp stays lit. If another attic opens meanwhile, the question goes.
 - **Attics lists as Unfinished** each fresh or daily attic that has a mark, a crossing or a jot, and has never been solved. They go from Drizzle to Tempest, and then by rising number. One whose work can't be read counts as blank.
 - **An address that names no attic** opens the last one that was open, or else the first, with a notice. An address with no attic in it gets none, and that includes an empty `?attic=`.
-- **A notice** about saved work or a link can be dismissed, and goes when another attic is opened.
+- **A notice** can be dismissed. One about unreadable work or a link goes when another attic is opened, but that of a refused save stays.
 
 ## Limits
 
@@ -111,6 +111,10 @@ And these are the other rules:
 - The playhead doesn't allow for the delay of wireless headphones, which could be most of a brisk beat.
 - A browser that's killed may lose its last minute of work.
 - A hold-up of over 300 ms may stretch one beat.
+- On a phone, the notice of a refused save can cover the last row of choices.
+- The browser's storage fills after about 600 tempests solved by hints, and nothing clears old attics.
+- With a 24-pixel font at a width of 390, the page scrolls sideways.
+- D does nothing on a Russian keyboard.
 
 ## The rules, and what's proved
 
