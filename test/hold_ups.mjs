@@ -2,7 +2,7 @@
 // Listens to the built page while it's held up, as a modest phone is by each mark.
 import assert from "node:assert/strict"
 import { test } from "node:test"
-import { audible, marking, record, takeOutMyLeaks, tempo, tempos } from "./support/recording.mjs"
+import { audible, fourthAttic, marking, record, takeOutMyLeaks, tempo, tempos } from "./support/recording.mjs"
 
 for (const lengthMs of tempos) {
   test(`every beat lasts ${lengthMs} ms through eight hold-ups of 300`, async () => {
@@ -39,3 +39,15 @@ for (const [name, start] of [
     })
   }
 }
+
+test("every note of the piece falls on its beat through eight hold-ups of 300", async () => {
+  const holdUps = Array(8).fill([704, { stall: 304 }]).flat()
+  const [expected, heard] = await Promise.all(
+    [holdUps.map(step => step.stall ?? step), holdUps].map(steps =>
+      record("/?attic=4", [...marking(fourthAttic), ...steps, 1000]),
+    ),
+  )
+
+  assert.ok(expected.part(8500).peak() > audible)
+  assert.equal(heard.firstDifferenceMs(expected), undefined)
+})

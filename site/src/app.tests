@@ -46,6 +46,24 @@ test "a bad link opens the last attic, and doesn't hide that its work is spoiled
   expect tab.is_visible("The Apple Loft") and notices(tab).size == 2
 }
 
+test "the page's opening has its notices first, and only the attic's own comes back" {
+  unreadable = "This attic's saved work couldn't be read, so it has opened blank."
+  tab = open_tab("/?attic=4")
+  for key in ["sheet/4", "progress"] { tab.store(:local, key, "not json") }
+  tab.visit("/?attic=13")
+  expect tab.is_visible("Splash")
+  expect notices(tab) == [
+    "The link's attic wasn't found, so another has opened instead.",
+    "Some saved work couldn't be read, so marks or lamps may be missing.",
+    unreadable,
+  ]
+  tab.click("Attics")
+  tab.click("5. The Box Room")
+  expect notices(tab).is_empty()
+  tab.back()
+  expect notices(tab) == [unreadable]
+}
+
 test "a good link gets no notice, and nor does an address with no attic in it" {
   expect notices(open_tab(each("/?attic=tempest-7", "/", "/?attic=", "/?from=ann"))).is_empty()
 }

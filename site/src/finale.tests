@@ -1,5 +1,5 @@
 import test_tabs { BrowserTab, css, open_tab, wait }
-import ./listening { FakeSpeaker, beats_heard, beats_played }
+import ./listening { FakeSpeaker, beats_heard, beats_played, drip_in }
 import ./reading { agree, mark, marks, strip }
 import ./sound { Sound }
 import ./speaker { Speaker }
@@ -14,6 +14,12 @@ fn solve_fourth_attic() -> BrowserTab {
   expect not tab.is_visible("Every leak is found.")
   mark(tab, "B2", "6@3")
   expect tab.is_visible("Every leak is found.")
+  tab
+}
+
+fn solve_first_attic() -> BrowserTab {
+  tab = open_tab("/?attic=1")
+  mark(tab, "A2", "4@1")
   tab
 }
 
@@ -86,4 +92,51 @@ test "a solved attic asks before starting over too, and Undo solves it again" {
   agree(tab)
   tab.click("Undo")
   expect tab.is_visible("Every leak is found.")
+}
+
+test "with no sound, the score still goes through its eight bars" {
+  Speaker.wake.answer_next(:unavailable)
+  tab = solve_first_attic()
+  for (time, bar) in [(1s, 1), (9s, 5), (7s, 8)] {
+    wait(time)
+    expect tab.is_visible("Bar {bar} of 8") and not tab.is_visible("Play it")
+  }
+
+  wait(2s)
+  expect tab.is_visible("Play it") and beats_heard().is_empty()
+}
+
+test "hiding the tab stops the piece, and showing it doesn't start it again" {
+  tab = solve_first_attic()
+  wait(1s)
+  tab.hide()
+  wait(2s)
+  tab.show()
+  wait(2s)
+  expect beats_heard().size == 5 and tab.is_visible("Play it")
+}
+
+test "Undo stops the piece but not a pan, and Redo starts the piece again" {
+  tab = solve_first_attic()
+  wait(3s)
+  tab.press("ctrl+z")
+  wait(2s)
+  expect beats_heard().size == 16
+  tab.press("ctrl+shift+z")
+  wait(1s)
+  expect tab.is_visible("Bar 1 of 8") and tab.is_focused(css("#finale"))
+  expect beats_played()[16..] == beats_played()[..5]
+  tab.click("Play row A")
+  tab.press("ctrl+z")
+  wait(360ms * 12)
+  expect tab.is_visible("Tile A2")
+  expect beats_played()[21..].map(sounds => drip_in(sounds)).join("") == "o...o...o..."
+}
+
+test "an attic that another tab solves shows its score, and waits to be played" {
+  tab = open_tab("/?attic=1")
+  solve_first_attic().click("Stop")
+  wait(2s)
+  expect tab.is_visible("First Drop, for 1 tuned pan") and tab.is_visible("Play it")
+  expect beats_heard().is_empty()
 }

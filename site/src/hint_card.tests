@@ -176,6 +176,19 @@ test "a hint keeps up with other crossings on its tile, but never offers a wrong
   expect words(tab) == ""
 }
 
+test "a hint goes for good once it would leave an option that it didn't at first" {
+  tab = open_tab("/?attic=4")
+  take_hints(tab, 1)
+  tab.click(css("#tile-A2"))
+  cross_off(tab, "-")
+  tab.click("Hint")
+  expect words(tab).ends_with("Only every 4 from beat 1 is left for A2.")
+  tab.right_click("dry, ruled out")
+  expect words(tab) == ""
+  tab.click("Undo")
+  expect tab.texts(css(".ruled-out")) == ["dry"] and words(tab) == ""
+}
+
 test "a hint waits for its one option to be marked, and goes at any mark" {
   tab = open_tab("/?attic=4")
   take_hints(tab, 5)

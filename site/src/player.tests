@@ -106,6 +106,15 @@ test "a browser with no sound says so, and still shows the beat" {
   expect tab.count(css(".alert")) == 0
 }
 
+test "with no sound, the playhead still keeps the tempo" {
+  Speaker.wake.answer_next(:unavailable)
+  tab = open_tab("/?attic=1")
+  tab.click("Slow")
+  tab.click("Play row A")
+  wait(3s)
+  expect tab.name_of(css("#clue-A .now")) == "Beat 6: silent"
+}
+
 fn is_sounding() -> Bool {
   count = beats_played().size
   wait(400ms)

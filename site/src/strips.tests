@@ -26,6 +26,18 @@ test "yours is the mixture of the marks, with each drip too many shown" {
   expect tab.name_of(css("#guess-A .cell:nth-child(8)")) == "Beat 7: crowded, too many"
 }
 
+test "yours never has too many on a beat that's crowded in the pan" {
+  tab = open_tab("/?attic=12")
+  for name in ["C1", "C2", "C3"] { mark(tab, name, "6@2") }
+  expect strip(tab, "clue-C") == "oXXooXoXXooX" and strip(tab, "guess-C") == ".X.....X...."
+  expect tab.count(css("#guess-C :is(.extra, .may-be-more)")) == 0
+  for name in ["C1", "C2"] { mark(tab, name, "6@1") }
+  expect strip(tab, "guess-C") == "Xo....Xo...." and tab.count(css("#guess-C .extra")) == 2
+  for beat in [1, 7] {
+    expect tab.name_of(css("#guess-C > :nth-child({beat + 1})")) == "Beat {beat}: crowded, too many"
+  }
+}
+
 test "a mark that's made while yours is playing joins in" {
   tab = open_tab("/?attic=4")
   tab.click("Listen to yours for row A")
