@@ -6,6 +6,7 @@ import ./puzzle { Puzzle }
 import ./rhythm { Tile }
 import ./sheet { Sheet }
 import ./step { Step }
+import ./step_search
 
 pub type Hint = mistake(Spot) | step(Step)
 
@@ -43,13 +44,15 @@ pub fn find(answer: Attic, sheet: Sheet) -> Hint? {
   }
 
   claim if result is some(:step(given)) { given.reason.gives_a_step(answer, sheet, given.spot) }
-  claim if result is none { sheet.allows(answer) and step.has_no_steps(answer, sheet) }
+  claim if result is none {
+    sheet.allows(answer) and step_search.has_no_steps(answer, sheet)
+  }
 
   for spot in 0..answer.tiles.size {
     if is_mistaken(answer, sheet, spot) { return Hint.mistake(spot) }
   }
 
-  found = try step.next(answer, sheet)
+  found = try step_search.next(answer, sheet)
   proof step.a_true_step_follows(found, answer, sheet)
   Hint.step(found)
 }

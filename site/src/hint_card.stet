@@ -4,6 +4,7 @@ import ./grid { Line, Spot }
 import ./hint { Hint }
 import ./level { Level }
 import ./rhythm { Beat }
+import ./step_words
 
 var asked: (Level, Hint)? = none
 
@@ -43,7 +44,7 @@ pub view HintCard() {
       <div class="hint">
         match given {
           :mistake(spot) => <Mistake spot={spot}/>
-          :step(step) => <p>{step.explain(game.grid)}</p>
+          :step(step) => <p>{step_words.explain(step, game.grid)}</p>
         }
         <button class="small" on.click={game.carry_out(given)}>
           if given is :step(step) and step.left.size > 1 {

@@ -2,10 +2,11 @@
 import ./attic { Attic, pulse_by_tiles }
 import ./grid { Line, Spot, each_tile_drips_into_two_pans }
 import ./puzzle { Puzzle }
+import ./reason { Reason, a_reason_is_sound }
 import ./rhythm { Beat }
 import ./sheet { Sheet }
 import ./solver { is_spent, is_stuck }
-import ./step { Reason, a_reason_is_sound, has_no_steps }
+import ./step_search { has_no_steps }
 
 proof fn every_option_is_permitted(reason: Reason, answer: Attic, sheet: Sheet, spot: Spot) {
   require sheet.allows(answer) and has_no_steps(answer, sheet) and spot < answer.tiles.size

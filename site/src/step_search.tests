@@ -1,5 +1,6 @@
-import ./rhythm { all_beats, all_tiles }
+import ./rhythm { Tile, all_beats, all_tiles }
 import ./samples { Scribble, attic_from, scribbled }
+import ./step_words { explain }
 import ./tour
 
 // The tiles that could go in a spot without turning any pan's silence into a drip.
@@ -84,11 +85,11 @@ fn expect_steps_like_the_model(answer: Attic, edit sheet: Sheet) {
     (name, count) = (answer.grid.name_of(best.spot), best.left.size)
     listed = best.left.map(tile => tile.describe()).join(", or ")
     if count == 1 {
-      expect given.explain(answer.grid) == "{best.why} Only {listed} is left for {name}."
+      expect explain(given, answer.grid) == "{best.why} Only {listed} is left for {name}."
       sheet.toggle_mark(best.spot, best.left[0])
     } else {
       ending = if count > 4 { "." } else { ": {listed}." }
-      expect given.explain(answer.grid)
+      expect explain(given, answer.grid)
         == "{best.why} That leaves {count} options for {name}{ending}"
       sheet.keep_only(best.spot, best.left)
     }
