@@ -57,38 +57,57 @@ pub fn find(answer: Attic, sheet: Sheet) -> Hint? {
   Hint.step(found)
 }
 
+// This is the whole rule of when a hint that's showing stays.
+spec fn Hint.stays(self, answer: Attic, sheet: Sheet) -> Bool {
+  match self {
+    :mistake(spot) => is_mistaken(answer, sheet, spot)
+    :step(given) => {
+      right = answer.tiles[given.spot]
+
+      // Its tile is unmarked, its reason holds, and it leaves the answer and nothing new.
+      still_follows = given.reason.applies(answer, sheet, given.spot)
+        and given.leaves_now(answer, sheet, right)
+        and every tile: Tile {
+          not given.leaves_now(answer, sheet, tile) or given.left.has(tile)
+        }
+
+      // One that has come down to one option isn't carried out until that's marked.
+      can_fill_in = every tile: Tile { given.leaves_now(answer, sheet, tile) == (tile == right) }
+      can_cross_off = given.reason.has_any_to_cross_off(answer, sheet, given.spot)
+
+      sheet.guess(answer.grid) != answer and still_follows and (can_fill_in or can_cross_off)
+    }
+  }
+}
+
 // What to show of an earlier hint now that the notes may have changed, or none if it should go.
 pub fn Hint.as_it_stands(self, answer: Attic, sheet: Sheet) -> Hint? {
-  claim if result is some(standing) { standing.spot() == @spot() }
-  claim if result is some(:mistake(spot)) { is_mistaken(answer, sheet, spot) }
-  claim if result is some(:step(given)) {
-    given.is_true_of(answer, sheet)
-      and given.follows(answer, sheet)
-      and given.left.has(answer.tiles[given.spot])
-      and (given.left.size == 1
-        or any tile in sheet.options(given.spot) { not given.left.has(tile) })
-  }
+  claim (result is not none) == @stays(answer, sheet)
 
-  // While a hint follows, it stays for as long as there's a tile to fill in or an option to cross
-  // off.
-  claim if self is :mistake(spot) and is_mistaken(answer, sheet, spot) { result is not none }
-  claim if self is :step(given) and given.still_follows(answer, sheet) {
-    right = answer.tiles[given.spot]
-    (result is not none)
-      == (sheet.guess(answer.grid) != answer
-        and given.leaves_now(answer, sheet, right)
-        and (given.leaves_only(answer, sheet, right) or given.has_any_to_cross_off(answer, sheet)))
+  // One that stays is the same hint. All that it now says is true, and its button has work to do.
+  claim if result is some(standing) {
+    match (self, standing) {
+      (:step(given), :step(now)) => (now.spot, now.reason) == (given.spot, given.reason)
+        and now.is_true_of(answer, sheet)
+        and now.follows(answer, sheet)
+        and now.left.has(answer.tiles[now.spot])
+        and (now.left.size == 1 or any tile in sheet.options(now.spot) { not now.left.has(tile) })
+      else => standing == self
+    }
   }
 
   match self {
     :mistake(spot) => if is_mistaken(answer, sheet, spot) { self } else { none }
     :step(given) => {
-      standing = try given.as_it_stands(answer, sheet)
-      proof step.a_true_step_follows(standing, answer, sheet)
+      now = try Step.by(given.reason, answer, sheet, given.spot)
+      proof step.a_true_step_follows(now, answer, sheet)
 
       // If the tile's answer has been crossed off since, whatever is left would be wrong.
-      is_right = standing.left.has(answer.tiles[given.spot])
-      if is_right and sheet.guess(answer.grid) != answer { Hint.step(standing) } else { none }
+      if not now.left.has(answer.tiles[now.spot]) { return none }
+      if not now.left.all(tile => given.left.has(tile)) { return none }
+      prove if now.left.size > 1 { now.left[0] != now.left[1] }
+      has_work = now.left.size == 1 or now.left.size < sheet.options(now.spot).size
+      if has_work and sheet.guess(answer.grid) != answer { Hint.step(now) } else { none }
     }
   }
 }
@@ -138,8 +157,5 @@ pub proof fn hints_never_run_out(puzzle: Puzzle, sheet: Sheet) {
 
   if find(answer, sheet) returns found {
     if found is none { steps_last_to_the_end(puzzle, sheet) }
-    if found is some(:step(given)) and given.as_it_stands(answer, sheet) is some(standing) {
-      step.a_true_step_follows(standing, answer, sheet)
-    }
   }
 }

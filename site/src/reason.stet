@@ -54,14 +54,21 @@ pub fn Reason.leaves(self, answer: Attic, spot: Spot, options: [Tile]) -> List<T
   options.filter(tile => @permits(answer, spot, tile))
 }
 
+pub spec fn Reason.applies(self, answer: Attic, sheet: Sheet, spot: Spot) -> Bool {
+  sheet.notes(spot).mark is none and @holds(answer, sheet, spot)
+}
+
+pub spec fn Reason.has_any_to_cross_off(self, answer: Attic, sheet: Sheet, spot: Spot) -> Bool {
+  any tile in sheet.options(spot) { not @permits(answer, spot, tile) }
+}
+
+// Whether it's worth a hint: it finds a tile's last option, or else takes an option away.
 pub spec fn Reason.gives_a_step(self, answer: Attic, sheet: Sheet, spot: Spot) -> Bool {
-  sheet.notes(spot).mark is none
-    and @holds(answer, sheet, spot)
-    and if self == :last_option {
-      sheet.options(spot).size == 1
-    } else {
-      any tile in sheet.options(spot) { not @permits(answer, spot, tile) }
-    }
+  @applies(answer, sheet, spot) and if self == :last_option {
+    sheet.options(spot).size == 1
+  } else {
+    @has_any_to_cross_off(answer, sheet, spot)
+  }
 }
 
 // Whether another attic agrees with the answer on the clues that a reason names.

@@ -58,7 +58,7 @@ fn steps_of(kind: Kind, answer: Attic, sheet: Sheet) -> List<Step> {
         had_none and every tried in reasons[..at] { not tried.gives_a_step(answer, sheet, spot) }
       }
 
-      steps.push(step_by(reason, answer, sheet, spot) else continue)
+      steps.push(useful_step_by(reason, answer, sheet, spot) else continue)
     }
 
     prove every reason: Reason {
@@ -123,15 +123,14 @@ fn rules_among(spots: [Spot]) -> List<Rule> {
   rules
 }
 
-fn step_by(reason: Reason, answer: Attic, sheet: Sheet, spot: Spot) -> Step? {
+fn useful_step_by(reason: Reason, answer: Attic, sheet: Sheet, spot: Spot) -> Step? {
   proved require spot < answer.tiles.size
   claim if result is some(step) { step.is_true_of(answer, sheet) }
   claim (result is not none) == reason.gives_a_step(answer, sheet, spot)
   claim if result is some(step) { (step.spot, step.reason) == (spot, reason) }
 
-  if sheet.notes(spot).mark is not none or not reason.holds(answer, sheet, spot) { return none }
-  options = sheet.options(spot)
-  left = reason.leaves(answer, spot, options)
-  is_of_use = if reason == :last_option { left.size == 1 } else { left.size < options.size }
-  if is_of_use { Step { spot, reason, left } } else { none }
+  step = try Step.by(reason, answer, sheet, spot)
+  count = step.left.size
+  is_of_use = if reason == :last_option { count == 1 } else { count < sheet.options(spot).size }
+  if is_of_use { step } else { none }
 }
