@@ -6,6 +6,7 @@ import ./grid { Spot }
 import ./hint_card
 import ./pan { Pan }
 import ./player
+import ./playhead
 import ./rhythm { Tile, describe_options }
 
 pub view Ceiling() {
@@ -50,7 +51,7 @@ view CeilingTile(spot: Spot) {
   >
     <span class="name">{@name}</span>
     if player.struck.any(note => note.spot == spot) {
-      <span key={player.step else 0} class="struck"></span>
+      <span key={playhead.position else 0} class="struck"></span>
     }
     match @mark {
       some(:leak(leak)) => <LeakShape

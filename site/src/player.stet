@@ -1,9 +1,11 @@
-// What's playing, and which beat it has reached.
+// What's playing, and the sending of its beats to the speaker.
 import ./game
 import ./grid { Line }
 import ./piece { Bar, Note }
+import ./playhead
 import ./preferences
 import ./rhythm { Beat, loop_beats }
+import ./sound { Sound }
 import ./speaker { Speaker }
 import ./track { Track, notes_at }
 
@@ -12,35 +14,27 @@ const piece_beat_length = 190ms
 pub var playing: Track? = none
 pub var has_no_sound = false
 
-// How many beats of the track came before the one that's being heard.
-pub var step: Size? = none
-
-data SentBeat { position: Size, start: MonotonicTime }
-
-// The beats that the speaker has been given, and that the playhead has yet to reach.
-var to_come = List<SentBeat>()
-
 pub live line: Line? = if @playing is some(:clue(heard) | :guess(heard) | :others(heard)) {
   heard
 } else {
   none
 }
 
-pub live bar: Bar? = if @playing == :piece and @step is some(at) {
-  Bar.of(at / loop_beats)
+pub live bar: Bar? = if @playing == :piece and playhead.position is some(position) {
+  Bar.of(position / loop_beats)
 } else {
   none
 }
 
-pub live struck: List<Note> = if @playing == :piece and @step is some(at) {
-  notes_at(game.guess, at) else []
+pub live struck: List<Note> = if @playing == :piece and playhead.position is some(position) {
+  notes_at(game.guess, position) else []
 } else {
   []
 }
 
 pub fn beat_of(track: Track) -> Beat? {
   if @playing != track { return none }
-  (try @step) % loop_beats
+  (try playhead.position) % loop_beats
 }
 
 pub fn toggle(track: Track) {
@@ -58,8 +52,7 @@ pub fn stop() {
 
 fn drop_beats_to_come() {
   Speaker.hush()
-  @to_come.clear()
-  @step = none
+  playhead.clear()
 }
 
 pub action play(track: Track) {
@@ -83,44 +76,49 @@ pub action play(track: Track) {
 
   @playing = track
   drop_beats_to_come()
-  has_sound = await Speaker.wake() is :ready
-  @has_no_sound = not has_sound
-  if has_sound { Speaker.prepare(track.repertoire(game.guess)) }
+  has_sound = await wake_speaker_for(track)
 
-  var next: Size = 0
-  var due_in = speaker.start_delay
-  while track.sounds_at(next, game.puzzle, game.guess, preferences.has_metronome) is some(sounds) {
-    invariant if has_sound { Speaker.play.calls.size == next }
-
-    length = if track == :piece { piece_beat_length } else { preferences.tempo.beat_length }
+  var position: Size = 0
+  var next_starts_in = speaker.start_delay
+  while sounds_now(track, position) is some(sounds) {
+    invariant if has_sound { Speaker.play.calls.size == position }
 
     // The speaker keeps the time, so after a stall the beats carry on from wherever it has got to.
-    if has_sound { due_in = Speaker.play(sounds, length.ms()) }
-    @to_come.push(SentBeat { position: next, start: Clock.monotonic() + due_in })
-    next += 1
-    due_in += length
-
-    // A beat that's within the lead goes at once, since any wait would let in a hold-up.
-    if due_in > speaker.lead {
-      await sleep(due_in - speaker.lead)
-      due_in = speaker.lead
-    }
+    // With no sound, the playhead goes by the page's own reckoning instead.
+    length = beat_length(track)
+    starts_in = if has_sound { Speaker.play(sounds, length.ms()) } else { next_starts_in }
+    playhead.add_beat(position, starts_in)
+    position += 1
+    next_starts_in = await wait_until_within_lead(starts_in + length)
   }
 
-  await sleep(due_in)
+  // The track isn't over until its last beat has been heard out.
+  await sleep(next_starts_in)
   @playing = none
 }
 
-task move_playhead {
-  run while @to_come.first() is some(first)
+// Returns whether the browser will play any sound.
+fn wake_speaker_for(track: Track) -> Bool {
+  has_sound = await Speaker.wake() is :ready
+  @has_no_sound = not has_sound
+  if has_sound { Speaker.prepare(track.repertoire(game.guess)) }
+  has_sound
+}
 
-  await sleep(first.start - Clock.monotonic())
+fn sounds_now(track: Track, position: Size) -> List<Sound>? {
+  track.sounds_at(position, game.puzzle, game.guess, preferences.has_metronome)
+}
 
-  // After a hold-up, more than one beat may have started.
-  now = Clock.monotonic()
-  reached = @to_come.last_where(beat => beat.start <= now) else first
-  @step = reached.position
-  @to_come.retain(beat => beat.position > reached.position)
+fn beat_length(track: Track) -> Duration {
+  if track == :piece { piece_beat_length } else { preferences.tempo.beat_length }
+}
+
+// Waits until it's time to send a beat, and returns how soon the beat then starts.
+fn wait_until_within_lead(starts_in: Duration) -> Duration {
+  // One that's within the lead goes at once, since any wait would let in a hold-up.
+  if starts_in <= speaker.lead { return starts_in }
+  await sleep(starts_in - speaker.lead)
+  speaker.lead
 }
 
 task stop_when_unsolved {
