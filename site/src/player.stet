@@ -1,6 +1,7 @@
 // What's playing, and the sending of its beats to the speaker.
 import ./game
 import ./grid { Line }
+import ./level { Level }
 import ./piece { Bar, Note }
 import ./playhead
 import ./preferences
@@ -13,6 +14,9 @@ const piece_beat_length = 190ms
 
 pub var playing: Track? = none
 pub var has_no_sound = false
+
+// The attic whose track is playing.
+var played_in: Level? = none
 
 pub live line: Line? = if @playing is some(:clue(heard) | :guess(heard) | :others(heard)) {
   heard
@@ -75,6 +79,7 @@ pub action play(track: Track) {
   claim before Speaker.play(_, _) { Speaker.hush called }
 
   @playing = track
+  @played_in = game.level
   drop_beats_to_come()
   has_sound = await wake_speaker_for(track)
 
@@ -121,32 +126,29 @@ fn wait_until_within_lead(starts_in: Duration) -> Duration {
   speaker.lead
 }
 
-task stop_when_unsolved {
-  run while @playing == :piece and not game.is_solved
+// A track stops by itself for just two reasons: its button has gone, or the tab has been hidden.
+task stop_when_its_button_has_gone {
+  run while @playing is some(track) and not has_button(track)
 
   stop()
 }
 
-// This follows what's on screen and not the controls, since another tab may turn the switch or
-// solve the attic.
-task stop_when_its_strip_has_gone {
-  run while match @playing {
-    some(:guess(heard)) => not has_strips(heard) or preferences.takes_out_leaks
-    some(:others(heard)) => not has_strips(heard) or not preferences.takes_out_leaks
-    else => false
-  }
-
-  stop()
-}
-
-fn has_strips(heard: Line) -> Bool { not game.is_solved and game.selected_lines.has(heard) }
-
-task stop_on_leaving {
-  restart on game.level
-
-  stop()
+task stop_when_hidden {
   loop {
     await Window.wait_for(["visibilitychange"])
     if not Window.is_visible() { stop() }
   }
 }
+
+// This follows what's on screen and not the controls, since another tab may turn the switch or
+// solve the attic.
+fn has_button(track: Track) -> Bool {
+  @played_in == game.level and match track {
+    :clue(_) => true
+    :guess(heard) => has_strips(heard) and not preferences.takes_out_leaks
+    :others(heard) => has_strips(heard) and preferences.takes_out_leaks
+    :piece => game.is_solved
+  }
+}
+
+fn has_strips(heard: Line) -> Bool { not game.is_solved and game.selected_lines.has(heard) }

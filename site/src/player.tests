@@ -76,6 +76,17 @@ test "going to another attic stops the dripping, and its pans then play its own 
   expect listen(tab, "Play row A") == "o...o...o..."
 }
 
+test "going back to another solved attic stops the piece" {
+  tab = open_tab("/?attic=1")
+  mark(tab, "A2", "4@1")
+  tab.click("Next attic")
+  mark(tab, "A2", "3@2")
+  mark(tab, "B1", "6@4")
+  expect is_sounding()
+  tab.back()
+  expect tab.is_visible("Play it") and not is_sounding()
+}
+
 test "the tempo sets the length of a beat, and is remembered" {
   (tempo, length, count) = each(("Slow", 520, 10), ("Steady", 360, 14), ("Brisk", 240, 21))
   tab = open_tab("/")
