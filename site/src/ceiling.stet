@@ -8,6 +8,7 @@ import ./pan { Pan }
 import ./player
 import ./playhead
 import ./rhythm { Tile, describe_options }
+import ./selection
 
 pub view Ceiling() {
   <div
@@ -44,10 +45,10 @@ view CeilingTile(spot: Spot) {
     class.hinted={hint_card.names_other_tile(spot)}
     id="tile-{@name}"
     aria-label="{@name}: {@reading}"
-    aria-current={spot == game.selected}
-    tabindex={if spot == game.selected { 0 } else { -1 }}
-    on.click={game.select(spot)}
-    on.focus={game.select(spot)}
+    aria-current={spot == selection.spot}
+    tabindex={if spot == selection.spot { 0 } else { -1 }}
+    on.click={selection.select(spot)}
+    on.focus={selection.select(spot)}
   >
     <span class="name">{@name}</span>
     if player.struck.any(note => note.spot == spot) {

@@ -2,12 +2,13 @@
 import ./dial { LeakShape }
 import ./game
 import ./rhythm { Spacing, Tile, leaks_every }
+import ./selection
 
 var is_ruling_out = false
 var pointed_at: Tile? = none
 
 // The rhythm whose beats are lit on the strips.
-pub live tried = @pointed_at else game.sheet.notes(game.selected).mark else Tile.dry
+pub live tried = @pointed_at else game.sheet.notes(selection.spot).mark else Tile.dry
 
 pub fn choose(tile: Tile) {
   if @is_ruling_out { game.toggle_ruled_out(tile) } else { game.toggle_mark(tile) }
@@ -49,7 +50,7 @@ pub view Chooser() {
 }
 
 view Choice(tile: Tile) {
-  live notes = game.sheet.notes(game.selected)
+  live notes = game.sheet.notes(selection.spot)
   live is_ruled_out = @notes.ruled_out.has(tile)
 
   <button

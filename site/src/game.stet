@@ -1,5 +1,4 @@
 // The puzzle that's being played, and the player's work on it.
-import page
 import storage
 import extra/undo
 import widgets/dialog
@@ -12,6 +11,7 @@ import ./player
 import ./preferences
 import ./rhythm { Beat, Spacing, Tile }
 import ./saves
+import ./selection
 import ./sheet { Sheet, WrittenStrip }
 import ./silences
 
@@ -31,17 +31,6 @@ pub live sheet: Sheet = @saved_sheet else Sheet()
 pub live guess = @sheet.guess(@grid)
 pub live is_solved = @puzzle.is_solved_by(@guess)
 
-// A selection belongs to its level, since the next one may have fewer tiles.
-var selection: (Level, Spot)? = none
-
-pub live selected: Spot = if @selection is some((owner, spot)) and owner == @level {
-  spot
-} else {
-  0
-}
-
-pub live selected_lines = [@grid.row_of(@selected), @grid.column_of(@selected)]
-
 pub fn clue(line: Line) -> Strip { @puzzle.answer.strip(line) }
 
 // Someone who plays by ear sees only what they've jotted down themselves.
@@ -52,27 +41,6 @@ pub fn written(line: Line) -> WrittenStrip {
 pub fn is_matched(line: Line) -> Bool { @guess.strip(line) == clue(line) }
 
 pub fn was_ever_solved(other: Level) -> Bool { saves.work(other).is_lit }
-
-pub fn select(spot: Spot) {
-  @selection = (@level, spot)
-  bring_focus_along()
-}
-
-pub fn focus_selected() { Window.focus(selected_id()) }
-
-fn selected_id() -> Text { "tile-{@grid.name_of(@selected)}" }
-
-// The keys act on the selected tile, so no other may be left with the focus.
-fn bring_focus_along() {
-  if page.exists(".tile:focus:not(#{selected_id()})") { focus_selected() }
-}
-
-task bring_focus_to_new_level {
-  restart on @level
-
-  await next_draw()
-  bring_focus_along()
-}
 
 pub fn toggle_mark(tile: Tile) { change((it, spot) => it.toggle_mark(spot, tile)) }
 
@@ -89,7 +57,7 @@ pub fn use_silences() {
 
 pub fn carry_out(given: Hint) {
   answer = @puzzle.answer
-  select(given.spot())
+  selection.select(given.spot())
   change((it, _) => given.carry_out(answer, edit it))
 }
 
@@ -117,7 +85,7 @@ pub action start_over() {
 
 // `make_change` is given the sheet and the selected tile.
 fn change(make_change: pure fn(edit Sheet, Spot)) {
-  spot = @selected
+  spot = selection.spot
   (before, after) = save(it => make_change(edit it, spot))
   forget_history_if_stale(before)
   if before != after { @history.record(before) }

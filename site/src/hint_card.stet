@@ -4,6 +4,7 @@ import ./grid { Line, Spot }
 import ./hint { Hint }
 import ./level { Level }
 import ./rhythm { Beat }
+import ./selection
 import ./step_words
 
 var asked: (Level, Hint)? = none
@@ -26,7 +27,7 @@ pub fn names_other_tile(spot: Spot) -> Bool {
 
 pub fn ask() {
   found = hint.find(game.puzzle.answer, game.sheet) else return
-  game.select(found.spot())
+  selection.select(found.spot())
   @asked = (game.level, found)
   Window.scroll_into_view("hint")
 }

@@ -5,6 +5,7 @@ import ./game
 import ./hint_card
 import ./player
 import ./rhythm { Spacing }
+import ./selection
 
 pub type Action =
   | move(down: Int, across: Int)
@@ -53,8 +54,8 @@ pub fn press(event: KeyEvent) {
   if event.repeat and chosen is not (:move(_, _) | :undo | :redo) { return }
   match chosen {
     :move(down, across) => move(down, across)
-    :play_row => player.toggle(:clue(game.grid.row_of(game.selected)))
-    :play_column => player.toggle(:clue(game.grid.column_of(game.selected)))
+    :play_row => player.toggle(:clue(game.grid.row_of(selection.spot)))
+    :play_column => player.toggle(:clue(game.grid.column_of(selection.spot)))
     :stop => player.stop()
     :spacing(spacing) => chooser.choose_spacing(spacing)
     :dry => chooser.choose(:dry)
@@ -67,6 +68,6 @@ pub fn press(event: KeyEvent) {
 }
 
 fn move(down: Int, across: Int) {
-  game.select(game.grid.moved(game.selected, down, across))
-  game.focus_selected()
+  selection.select(game.grid.moved(selection.spot, down, across))
+  selection.focus()
 }

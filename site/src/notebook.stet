@@ -3,11 +3,12 @@ import icons { Icon }
 import ./chooser { Chooser }
 import ./game
 import ./hint_card { HintCard }
+import ./selection
 import ./strips { Strips }
 
 pub view Notebook() {
   <header>
-    <h2>"Tile {game.grid.name_of(game.selected)}"</h2>
+    <h2>"Tile {game.grid.name_of(selection.spot)}"</h2>
     <button class="small" on.click={hint_card.ask()}><Icon name={icons.lightbulb}/>"Hint"</button>
     <Tool label="Undo" disabled={not game.history.can_undo()} on.click={game.step_back()}>
       <Icon name={icons.undo_2}/>

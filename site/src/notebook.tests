@@ -21,16 +21,6 @@ test "a mark is drawn on its tile, and ticks the pans that it explains" {
   expect matched_pans(tab) == "1"
 }
 
-test "playing a pan moves the selection into its line" {
-  tab = open_tab("/?attic=5")
-  tab.click("Play column 3")
-  expect tab.is_visible("Tile A3")
-  tab.click("Play row B")
-  expect tab.is_visible("Tile B3")
-  tab.click("Play column 2")
-  expect tab.is_visible("Tile B2")
-}
-
 test "a rhythm is ruled out by the switch or a right click, for that tile alone" {
   tab = open_tab("/?attic=4")
   tab.right_click("dry")

@@ -7,6 +7,7 @@ import ./hint_card
 import ./player
 import ./preferences
 import ./rhythm { Beat, all_beats }
+import ./selection
 
 const ring_radius = 29.0
 
@@ -21,7 +22,7 @@ pub view Pan(line: Line) {
     aria-pressed={@is_playing}
     aria-description={description(line)}
     on.click={
-      game.select(game.grid.nearest_in(line, game.selected))
+      selection.select(game.grid.nearest_in(line, selection.spot))
       player.toggle(:clue(line))
     }
   >

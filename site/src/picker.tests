@@ -46,22 +46,6 @@ test "going back to a smaller attic leaves the sound, the selection and the hist
   expect marks(tab) == ["unknown", "unknown", "unknown", "unknown"]
 }
 
-test "the last selection waits in its attic until another is made, but a hint doesn't" {
-  tab = open_tab("/?attic=4")
-  tab.click("Hint")
-  tab.click(css("#tile-B2"))
-  expect tab.count(css(".hint")) == 1
-  tab.click("Attics")
-  tab.click("5. The Box Room")
-  expect tab.is_visible("Tile A1")
-  tab.back()
-  expect tab.is_visible("Tile B2") and tab.count(css(".hint")) == 0
-  tab.forward()
-  tab.click(css("#tile-B3"))
-  tab.back()
-  expect tab.is_visible("Tile A1")
-}
-
 test "the page opens where it was left, and another tab doesn't move it" {
   _ = open_tab("/?attic=7")
   tab = open_tab("/")

@@ -6,6 +6,7 @@ import ./piece { Bar, Note }
 import ./playhead
 import ./preferences
 import ./rhythm { Beat, loop_beats }
+import ./selection
 import ./sound { Sound }
 import ./speaker { Speaker }
 import ./track { Track, notes_at }
@@ -151,4 +152,4 @@ fn has_button(track: Track) -> Bool {
   }
 }
 
-fn has_strips(heard: Line) -> Bool { not game.is_solved and game.selected_lines.has(heard) }
+fn has_strips(heard: Line) -> Bool { not game.is_solved and selection.lines.has(heard) }

@@ -64,11 +64,12 @@ pub spec fn Reason.has_any_to_cross_off(self, answer: Attic, sheet: Sheet, spot:
 
 // Whether it's worth a hint: it finds a tile's last option, or else takes an option away.
 pub spec fn Reason.gives_a_step(self, answer: Attic, sheet: Sheet, spot: Spot) -> Bool {
-  @applies(answer, sheet, spot) and if self == :last_option {
-    sheet.options(spot).size == 1
-  } else {
-    @has_any_to_cross_off(answer, sheet, spot)
-  }
+  @applies(answer, sheet, spot)
+    and if self == :last_option {
+      sheet.options(spot).size == 1
+    } else {
+      @has_any_to_cross_off(answer, sheet, spot)
+    }
 }
 
 // Whether another attic agrees with the answer on the clues that a reason names.

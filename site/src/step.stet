@@ -15,11 +15,9 @@ pub spec fn Step.leaves_now(self, answer: Attic, sheet: Sheet, tile: Tile) -> Bo
 
 // It's about an unmarked tile, its reason holds, and it lists once each option that's permitted.
 pub spec fn Step.is_true_of(self, answer: Attic, sheet: Sheet) -> Bool {
-  @spot < answer.tiles.size
-    and @reason.applies(answer, sheet, @spot)
-    and every tile: Tile {
-      @left.count(other => other == tile) == (if @leaves_now(answer, sheet, tile) { 1 } else { 0 })
-    }
+  @spot < answer.tiles.size and @reason.applies(answer, sheet, @spot) and every tile: Tile {
+    @left.count(other => other == tile) == (if @leaves_now(answer, sheet, tile) { 1 } else { 0 })
+  }
 }
 
 // It's right for every attic that fits the notes and the clues that it names, whatever the rest

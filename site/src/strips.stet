@@ -10,6 +10,7 @@ import ./hint_card
 import ./player
 import ./preferences
 import ./rhythm { Beat, all_beats }
+import ./selection
 import ./track { Track }
 
 pub view Strips() {
@@ -20,7 +21,7 @@ pub view Strips() {
         <span class.tried={chooser.tried.drips_on(beat)}>{beat + 1}</span>
       }
     </div>
-    for i, line in game.selected_lines key i {
+    for i, line in selection.lines key i {
       <ClueStrip line={line}/>
       if preferences.takes_out_leaks {
         <OthersStrip line={line}/>
