@@ -1,5 +1,6 @@
 // The sixteen things that the selected tile could be, to mark or to rule out.
 import ./dial { LeakShape }
+import ./edits
 import ./game
 import ./rhythm { Spacing, Tile, leaks_every }
 import ./selection
@@ -11,11 +12,11 @@ var pointed_at: Tile? = none
 pub live tried = @pointed_at else game.sheet.notes(selection.spot).mark else Tile.dry
 
 pub fn choose(tile: Tile) {
-  if @is_ruling_out { game.toggle_ruled_out(tile) } else { game.toggle_mark(tile) }
+  if @is_ruling_out { edits.toggle_ruled_out(tile) } else { edits.toggle_mark(tile) }
 }
 
 pub fn choose_spacing(spacing: Spacing) {
-  if @is_ruling_out { game.toggle_spacing(spacing) } else { game.mark_next_leak(spacing) }
+  if @is_ruling_out { edits.toggle_spacing(spacing) } else { edits.mark_next_leak(spacing) }
 }
 
 pub view Chooser() {
@@ -43,7 +44,7 @@ pub view Chooser() {
       for i, tile in leaks_every(spacing) key i { <Choice tile={tile}/> }
       if spacing == :two { <Choice tile={:dry}/> }
       if spacing == :three {
-        <button class="silences small" on.click={game.use_silences()}>"Use silences"</button>
+        <button class="silences small" on.click={edits.use_silences()}>"Use silences"</button>
       }
     }
   </div>
@@ -62,7 +63,7 @@ view Choice(tile: Tile) {
     on.click={choose(tile)}
     on.pointerenter={@pointed_at = tile}
     on.pointerleave={@pointed_at = none}
-    on.contextmenu.prevent={game.toggle_ruled_out(tile)}
+    on.contextmenu.prevent={edits.toggle_ruled_out(tile)}
   >
     <LeakShape tile={tile} caption={if tile is :leak(leak) { "{leak.first + 1}" } else { "dry" }}/>
   </button>

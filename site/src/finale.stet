@@ -7,6 +7,7 @@ import ./grid { Spot }
 import ./piece
 import ./player
 import ./rhythm { all_beats }
+import ./start_over
 
 pub view Finale() {
   live voices = piece.voices(game.guess)
@@ -39,7 +40,7 @@ pub view Finale() {
         <Icon name={icons.play}/>"Play it"
       }
     </button>
-    <button class="ghost" on.click={game.start_over()}>"Start over"</button>
+    <button class="ghost" on.click={start_over.ask()}>"Start over"</button>
     <button
       class="primary"
       on.click={

@@ -1,4 +1,5 @@
 // Shows a hint, until the player has acted on it or put it away.
+import ./edits
 import ./game
 import ./grid { Line, Spot }
 import ./hint { Hint }
@@ -47,7 +48,7 @@ pub view HintCard() {
           :mistake(spot) => <Mistake spot={spot}/>
           :step(step) => <p>{step_words.explain(step, game.grid)}</p>
         }
-        <button class="small" on.click={game.carry_out(given)}>
+        <button class="small" on.click={edits.carry_out(given)}>
           if given is :step(step) and step.left.size > 1 {
             "Cross them off for me"
           } else {

@@ -1,6 +1,7 @@
 // The keyboard's shortcuts.
 import widgets/shortcuts { Command }
 import ./chooser
+import ./edits
 import ./game
 import ./hint_card
 import ./player
@@ -59,11 +60,11 @@ pub fn press(event: KeyEvent) {
     :stop => player.stop()
     :spacing(spacing) => chooser.choose_spacing(spacing)
     :dry => chooser.choose(:dry)
-    :use_silences => game.use_silences()
-    :erase => game.erase()
+    :use_silences => edits.use_silences()
+    :erase => edits.erase()
     :hint => hint_card.ask()
-    :undo => game.step_back()
-    :redo => game.step_forward()
+    :undo => edits.undo()
+    :redo => edits.redo()
   }
 }
 

@@ -4,6 +4,7 @@ import icons { Icon }
 import ./attic { Flag, Pulse }
 import ./chooser
 import ./dial { PulseIcon, pulse_name }
+import ./edits
 import ./game
 import ./grid { Line }
 import ./hint_card
@@ -116,7 +117,7 @@ view JotCell(line: Line, beat: Beat, pulse: Pulse?) {
     class.tried={chooser.tried.drips_on(beat)}
     class.hinted={hint_card.names_beat(line, beat)}
     aria-label="Your note for beat {beat + 1} of {line.describe()}: {pulse_name(pulse)}"
-    on.click={game.cycle_jot(line, beat)}
+    on.click={edits.cycle_jot(line, beat)}
   >
     <PulseIcon pulse={pulse}/>
   </button>

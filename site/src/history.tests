@@ -1,5 +1,6 @@
 import json
 import test_tabs { BrowserTab, open_tab }
+import ./grid { Spot }
 import ./listening { FakeSpeaker }
 import ./reading { mark, marks }
 import ./speaker { Speaker }
