@@ -20,10 +20,10 @@ async function written(page, id) {
 
 for (const theme of themes) {
   test(`yours shows each drip that it plays, its flags and a playhead, in a ${theme} theme`, async () => {
-    const page = await look(theme, "/?attic=3", [...marking("3@1"), "#guess-1 .play", 600])
-    assert.equal(await written(page, "guess-1"), "O..O..o..O..")
+    const page = await look(theme, "/?attic=3", [...marking("3@1"), "#yours-1 .play", 600])
+    assert.equal(await written(page, "yours-1"), "O..O..o..O..")
     assert.deepEqual(await page.faint(".strip .single, .play x-words"), [])
-    assert.deepEqual(await page.unchangedWithout(".extra"), [])
+    assert.deepEqual(await page.unchangedWithout(".too-many"), [])
     assert.deepEqual(await page.unchangedWithout(".now"), [])
   })
 
@@ -32,7 +32,7 @@ for (const theme of themes) {
     assert.equal(await written(page, "others-A"), "!oo..o.o..oo")
     assert.equal(await written(page, "others-1"), "!.o!.....!o.")
     assert.deepEqual(await page.faint(".others .pulse"), [])
-    assert.deepEqual(await page.unchangedWithout(".extra"), [])
+    assert.deepEqual(await page.unchangedWithout(".too-many"), [])
   })
 
   test(`crossed-off choices are unlike the rest, in a ${theme} theme`, async () => {
@@ -44,8 +44,8 @@ for (const theme of themes) {
   test(`may be more, too many and silent are three different things, in a ${theme} theme`, async () => {
     const page = await look(theme, "/?attic=4", [takeOutMyLeaks, ...marking("3@1 3@1")])
     assert.equal(await written(page, "others-A"), "?..!o.!.o!..")
-    assert.deepEqual(await page.unchangedWithout(".extra"), [])
+    assert.deepEqual(await page.unchangedWithout(".too-many"), [])
     assert.deepEqual(await page.unchangedWithout(".may-be-more"), [])
-    assert.deepEqual(await page.unchangedWithout(".may-be-more", { instead: "extra" }), [])
+    assert.deepEqual(await page.unchangedWithout(".may-be-more", { instead: "too-many" }), [])
   })
 }

@@ -11,7 +11,7 @@ const hint = ".paper header button"
 const fourHints = Array(4).fill([hint, ".hint button"]).flat()
 
 const scenes = {
-  "yours": ["/?attic=4", [...marking("3@1 2@1 / 6@4"), "#tile-A2", "#guess-A .play", 2400]],
+  "yours": ["/?attic=4", [...marking("3@1 2@1 / 6@4"), "#tile-A2", "#yours-A .play", 2400]],
   "others": ["/?attic=4", [takeOutMyLeaks, ...marking("3@1 3@1"), "#others-A .play", 200]],
   "a hint": ["/?attic=4", [...fourHints, hint, ".prompt input", "#pan-A", 200]],
   "jots": ["/?attic=4", [writtenStrips, ...marking("6@1"), "#clue-A .cell", "#pan-A", 600]],
@@ -35,7 +35,7 @@ const states = [...classes, "[aria-pressed=true]", "[aria-current=true]"].filter
 )
 
 // A tried beat is lit all down its column, so a flag or the playhead may cover one cell of that.
-const among = { ".tried": ":not(.extra, .may-be-more, .now)" }
+const among = { ".tried": ":not(.too-many, .may-be-more, .now)" }
 
 const statesSeen = new Set()
 

@@ -25,7 +25,7 @@ const smooth = rough.map(step => step.stall ?? step)
 
 for (const [name, start] of [
   ["a pan", ["#pan-2"]],
-  ["yours", [...marking("3@1 2@1"), "#guess-A .play"]],
+  ["yours", [...marking("3@1 2@1"), "#yours-A .play"]],
   ["others", [takeOutMyLeaks, ...marking("4@3"), "#others-A .play"]],
 ]) {
   for (const lengthMs of tempos) {

@@ -22,7 +22,7 @@ for (const lengthMs of tempos) {
   // This makes a change half a second before beat 5 of Yours, and gives the sound from that beat on.
   async function afterChange(change) {
     const beatMs = startMs + 4 * lengthMs
-    const steps = [tempo(lengthMs), "#guess-A .play", beatMs - 507, ...change, 3000]
+    const steps = [tempo(lengthMs), "#yours-A .play", beatMs - 507, ...change, 3000]
     return (await record("/?attic=12", steps)).part(beatMs)
   }
 

@@ -42,7 +42,7 @@ test("a dense piece keeps time on a device that takes 24 ms over each new pitch"
 
 for (const [name, start] of [
   ["a pan", ["#pan-2"]],
-  ["yours", [...marking("3@2 4@3"), "#guess-A .play"]],
+  ["yours", [...marking("3@2 4@3"), "#yours-A .play"]],
   ["the piece", marking(fourthAttic)],
 ]) {
   test(`${name} keeps time even if a sound takes longer than a beat to synthesize`, async () => {

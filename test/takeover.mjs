@@ -18,7 +18,7 @@ test("a pan that takes over just before the other's next drip doesn't inherit it
 // Each of these strikes on beat 5 in the first attic, whose row B is dry.
 for (const [name, start, lengthMs] of [
   ["a pan", ["#pan-A"], 360],
-  ["yours", [...marking("4@1"), "#guess-A .play"], 360],
+  ["yours", [...marking("4@1"), "#yours-A .play"], 360],
   ["the piece", marking("- 4@1"), 190],
 ]) {
   test(`whenever a dry row takes over from ${name}, nothing more is struck`, async () => {

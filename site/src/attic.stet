@@ -99,6 +99,13 @@ pub fn Attic.remainder(self, guess: Attic, line: Line, beat: Beat) -> Remainder 
   take_out(@pulse(line, beat), guess.pulse(line, beat))
 }
 
+// Yours flags a beat by the same rule as Others does: it has more marked drips than the pan has.
+pub fn Attic.has_too_many(self, guess: Attic, line: Line, beat: Beat) -> Bool {
+  claim result == (guess.pulse(line, beat).fewest_drips > @pulse(line, beat).fewest_drips)
+
+  @remainder(guess, line, beat).flag == :too_many
+}
+
 // A line's "others". Both its sound and its written strip are made from this.
 pub fn Attic.others(self, guess: Attic, line: Line) -> List<Remainder> {
   claim result.size == loop_beats

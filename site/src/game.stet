@@ -13,6 +13,8 @@ pub live grid = @puzzle.answer.grid
 live saved_sheet = saves.work(@level).sheet
 pub live is_unreadable = @saved_sheet is none
 pub live sheet: Sheet = @saved_sheet else Sheet()
+
+// The whole attic as it's marked. Yours is one line of this.
 pub live guess = @sheet.guess(@grid)
 pub live is_solved = @puzzle.is_solved_by(@guess)
 

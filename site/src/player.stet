@@ -19,7 +19,7 @@ pub var has_no_sound = false
 // The attic whose track is playing.
 var played_in: Level? = none
 
-pub live line: Line? = if @playing is some(:clue(heard) | :guess(heard) | :others(heard)) {
+pub live line: Line? = if @playing is some(:clue(heard) | :yours(heard) | :others(heard)) {
   heard
 } else {
   none
@@ -146,7 +146,7 @@ task stop_when_hidden {
 fn has_button(track: Track) -> Bool {
   @played_in == game.level and match track {
     :clue(_) => true
-    :guess(heard) => has_strips(heard) and not preferences.takes_out_leaks
+    :yours(heard) => has_strips(heard) and not preferences.takes_out_leaks
     :others(heard) => has_strips(heard) and preferences.takes_out_leaks
     :piece => game.is_solved
   }

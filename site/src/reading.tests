@@ -59,7 +59,7 @@ pub fn others(tab: BrowserTab, label: Str) -> Text {
   var marks = ""
   for at, sign in strip(tab, "others-{label}").bytes {
     cell = "#others-{label} > :nth-child({at + 2})"
-    flags = (tab.count(css("{cell}.extra")) > 0, tab.count(css("{cell}.may-be-more")) > 0)
+    flags = (tab.count(css("{cell}.too-many")) > 0, tab.count(css("{cell}.may-be-more")) > 0)
     marks.push(match (sign, flags) {
       (_, (false, false)) => sign
       ('.', (true, false)) => '!'

@@ -1,5 +1,5 @@
 .strip { display: grid; grid-template-columns: 5.9rem repeat(12, minmax(0, 1fr)) }
-.guess, .others { margin-bottom: 0.4rem }
+.yours, .others { margin-bottom: 0.4rem }
 
 .numbers { color: var(--faint-ink); font-size: 0.72rem; text-align: center }
 .numbers span { border-radius: 6px 6px 0 0 }
@@ -39,8 +39,8 @@
 .clue .cell:nth-child(2) { border-top-left-radius: 7px }
 .clue .cell:last-child { border-top-right-radius: 7px }
 .clue .tried { background: #2a6585 }
-:is(.guess, .others) .cell { border-bottom: 1px solid var(--rule) }
-.cell.extra { --single: white; --crowded: white; color: white; background: #c2372a }
+:is(.yours, .others) .cell { border-bottom: 1px solid var(--rule) }
+.cell.too-many { --single: white; --crowded: white; color: white; background: #c2372a }
 .cell.may-be-more { position: relative; background: #ffe8b8 }
 .may-be-more :global(svg) { translate: -2px 3px }
 
@@ -79,8 +79,8 @@
 
 /* On a phone, the strips are shorter, to share the screen with the tiles. */
 @media (max-width: 34rem) {
-  .guess, .others { margin-bottom: 0.2rem }
-  :is(.guess, .others) .play { min-height: 1.5rem }
+  .yours, .others { margin-bottom: 0.2rem }
+  :is(.yours, .others) .play { min-height: 1.5rem }
   .cell :global(svg) { max-height: 1.4rem }
   .legend { column-gap: 0.3rem; font-size: 0.7rem }
   .legend span { gap: 0 }
@@ -90,7 +90,7 @@
 @media (max-width: 23rem) {
   .strip { grid-template-columns: 2.9rem repeat(12, minmax(0, 1fr)) }
   .play { gap: 1px; margin-right: 0; padding-left: 1px }
-  :is(.guess, .others) .play { font-size: 0.7rem }
+  :is(.yours, .others) .play { font-size: 0.7rem }
   .others .play :global(svg) { width: 0.55rem }
   .legend em { width: 100% }
   .direction { display: none }
@@ -109,7 +109,7 @@
   }
 
   .strip .cell.tried { box-shadow: inset 2px 0 Highlight, inset -2px 0 Highlight }
-  .strip .cell.extra { color: Canvas; background: CanvasText !important }
+  .strip .cell.too-many { color: Canvas; background: CanvasText !important }
 
   .strip .cell.now {
     z-index: 1;

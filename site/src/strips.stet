@@ -27,7 +27,7 @@ pub view Strips() {
       if preferences.takes_out_leaks {
         <OthersStrip line={line}/>
       } else {
-        <GuessStrip line={line}/>
+        <YoursStrip line={line}/>
       }
     }
     <Legend/>
@@ -62,18 +62,18 @@ view ClueStrip(line: Line) {
   </div>
 }
 
-view GuessStrip(line: Line) {
-  <div class="strip guess" id="guess-{line.label()}">
-    <PlayButton track={:guess(line)} label="Listen to yours for {line.describe()}">
+view YoursStrip(line: Line) {
+  <div class="strip yours" id="yours-{line.label()}">
+    <PlayButton track={:yours(line)} label="Listen to yours for {line.describe()}">
       "yours"
     </PlayButton>
     for beat, pulse in game.guess.strip(line) key beat {
-      is_extra = pulse.fewest_drips > game.clue(line)[beat].fewest_drips
+      has_too_many = game.puzzle.answer.has_too_many(game.guess, line, beat)
       <Cell
-        track={:guess(line)}
+        track={:yours(line)}
         beat={beat}
         pulse={pulse}
-        flag={if is_extra and preferences.shows_strips { some(Flag.too_many) } else { none }}
+        flag={if has_too_many and preferences.shows_strips { some(Flag.too_many) } else { none }}
       />
     }
   </div>
@@ -130,7 +130,7 @@ view Cell(track: Track, beat: Beat, pulse: Pulse?, flag: Flag? = none) {
     class="cell"
     class.now={player.beat_of(track) == beat}
     class.tried={chooser.tried.drips_on(beat)}
-    class.extra={flag == :too_many}
+    class.too-many={flag == :too_many}
     class.may-be-more={flag == :may_be_more}
     class.hinted={track is :clue(line) and hint_card.names_beat(line, beat)}
     role="img"

@@ -19,22 +19,22 @@ test "yours is the mixture of the marks, with each drip too many shown" {
   tab = open_tab("/?attic=4")
   mark(tab, "A1", "3@1")
   mark(tab, "A2", "2@1")
-  expect strip(tab, "guess-A") == "X.ooo.X.ooo."
+  expect strip(tab, "yours-A") == "X.ooo.X.ooo."
   expect listen(tab, "Listen to yours for row A") == "X.ooo.X.ooo."
-  expect strip(tab, "guess-2") == "o.o.o.o.o.o."
-  expect tab.count(css("#guess-A .extra")) == 3
-  expect tab.name_of(css("#guess-A .cell:nth-child(8)")) == "Beat 7: crowded, too many"
+  expect strip(tab, "yours-2") == "o.o.o.o.o.o."
+  expect tab.count(css("#yours-A .too-many")) == 3
+  expect tab.name_of(css("#yours-A .cell:nth-child(8)")) == "Beat 7: crowded, too many"
 }
 
 test "yours never has too many on a beat that's crowded in the pan" {
   tab = open_tab("/?attic=12")
   for name in ["C1", "C2", "C3"] { mark(tab, name, "6@2") }
-  expect strip(tab, "clue-C") == "oXXooXoXXooX" and strip(tab, "guess-C") == ".X.....X...."
-  expect tab.count(css("#guess-C :is(.extra, .may-be-more)")) == 0
+  expect strip(tab, "clue-C") == "oXXooXoXXooX" and strip(tab, "yours-C") == ".X.....X...."
+  expect tab.count(css("#yours-C :is(.too-many, .may-be-more)")) == 0
   for name in ["C1", "C2"] { mark(tab, name, "6@1") }
-  expect strip(tab, "guess-C") == "Xo....Xo...." and tab.count(css("#guess-C .extra")) == 2
+  expect strip(tab, "yours-C") == "Xo....Xo...." and tab.count(css("#yours-C .too-many")) == 2
   for beat in [1, 7] {
-    expect tab.name_of(css("#guess-C > :nth-child({beat + 1})")) == "Beat {beat}: crowded, too many"
+    expect tab.name_of(css("#yours-C > :nth-child({beat + 1})")) == "Beat {beat}: crowded, too many"
   }
 }
 
@@ -66,9 +66,9 @@ test "with the strips off, a clue is heard but no beat of it is shown" {
   expect listen(tab, "Play row A") == "X..oo.o.oo.."
   wait(200ms)
   expect strip(tab, "clue-A") == "____________" and ring(tab, "A") == "____________"
-  expect tab.count(css(".extra, .ripple.crowded")) == 0
+  expect tab.count(css(".too-many, .ripple.crowded")) == 0
   tab.click("Written strips")
-  expect tab.count(css("#guess-A .extra")) == 4 and tab.count(css(".ripple.crowded")) == 1
+  expect tab.count(css("#yours-A .too-many")) == 4 and tab.count(css(".ripple.crowded")) == 1
 }
 
 test "what's jotted by ear is kept, and changes neither the sound nor the real strip" {

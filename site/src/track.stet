@@ -6,7 +6,7 @@ import ./puzzle { Puzzle }
 import ./rhythm { loop_beats }
 import ./sound { Sound, clue_sounds }
 
-pub type Track = clue(Line) | guess(Line) | others(Line) | piece
+pub type Track = clue(Line) | yours(Line) | others(Line) | piece
 
 // `position` is how many beats came before this one. A pan loops for ever, but there's nothing
 // after the piece's last bar.
@@ -25,7 +25,7 @@ pub fn Track.sounds_at(
     result == clue_sounds(puzzle.answer.strip(line)[beat_in_bar], beat_in_bar, has_metronome)
   }
 
-  claim if self is :guess(line) {
+  claim if self is :yours(line) {
     result == clue_sounds(guess.strip(line)[beat_in_bar], beat_in_bar, has_metronome)
   }
 
@@ -45,7 +45,7 @@ pub fn Track.sounds_at(
   beat = position % loop_beats
   match self {
     :clue(line) => clue_sounds(puzzle.answer.strip(line)[beat], beat, has_metronome)
-    :guess(line) => clue_sounds(guess.strip(line)[beat], beat, has_metronome)
+    :yours(line) => clue_sounds(guess.strip(line)[beat], beat, has_metronome)
     :others(line) => clue_sounds(puzzle.answer.others(guess, line)[beat].pulse, beat, has_metronome)
     :piece => tuned_sounds(guess, position)
   }
@@ -89,7 +89,7 @@ pub proof fn yours_differs_only_where_it_is_wrong(
   has_metronome: Bool,
 ) {
   spec pan = Track.clue(line).sounds_at(position, puzzle, guess, has_metronome)
-  spec yours = Track.guess(line).sounds_at(position, puzzle, guess, has_metronome)
+  spec yours = Track.yours(line).sounds_at(position, puzzle, guess, has_metronome)
   spec beat = position % 12
   claim (yours == pan) == (guess.pulse(line, beat) == puzzle.answer.pulse(line, beat))
 }
@@ -104,7 +104,7 @@ pub proof fn a_line_sounds_of_only_its_strip_and_the_marks(
   position: Size,
   has_metronome: Bool,
 ) {
-  require track is :clue(played) | :guess(played) | :others(played) and played == line
+  require track is :clue(played) | :yours(played) | :others(played) and played == line
   require a.answer.strip(line) == b.answer.strip(line)
   claim track.sounds_at(position, a, guess, has_metronome)
     == track.sounds_at(position, b, guess, has_metronome)
