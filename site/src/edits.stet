@@ -21,7 +21,7 @@ pub fn toggle_spacing(spacing: Spacing) { change((it, spot) => it.toggle_spacing
 
 pub fn use_silences() {
   (answer, shows_strips) = (game.puzzle.answer, preferences.shows_strips)
-  change((it, spot) => silences.cross_off(edit it, answer, spot, shows_strips))
+  change((it, spot) => silences.use_silences(edit it, answer, spot, shows_strips))
 }
 
 pub fn carry_out(given: Hint) {

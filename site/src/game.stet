@@ -2,7 +2,6 @@
 import ./address
 import ./attic { Strip }
 import ./grid { Line }
-import ./level { Level }
 import ./preferences
 import ./saves
 import ./sheet { Sheet, WrittenStrip }
@@ -26,5 +25,3 @@ pub fn written(line: Line) -> WrittenStrip {
 }
 
 pub fn is_matched(line: Line) -> Bool { @guess.strip(line) == clue(line) }
-
-pub fn was_ever_solved(other: Level) -> Bool { saves.work(other).is_lit }

@@ -1,7 +1,7 @@
 import json
 import test_tabs { BrowserTab, css, open_tab }
 import ./listening { FakeSpeaker }
-import ./reading { cross_off, dial, mark, marks }
+import ./reading { dial, mark, marks, right_click }
 import ./sheet { Sheet }
 import ./speaker { Speaker }
 import ./tour
@@ -28,7 +28,7 @@ test "a hint explains a tile, and fills it in only when it's asked to" {
   expect marks(tab)[2] == "dry" and tab.count(css(".hint")) == 0
 
   tab.click("Hint")
-  cross_off(tab, "2@1")
+  right_click(tab, "2@1")
   expect tab.texts(css(".hint p")) == [
     "A2 can't drip in the silences of row A and column 2. That leaves 2 options for A2: dry, or every 4 from beat 1.",
   ]
@@ -143,7 +143,7 @@ test "a hint goes for good when it no longer follows, and stays while it's worke
 
   take_hints(tab, 1)
   tab.click("Hint")
-  cross_off(tab, "-")
+  right_click(tab, "-")
   expect words(tab).ends_with("for A3: every 3 from beat 1, or every 6 from beat 1.")
   tab.click(css("#tile-B3"))
   tab.click("Cross them off for me")
@@ -155,9 +155,9 @@ test "a hint goes once its last rhythm is crossed off by hand, and Undo doesn't 
   tab = open_tab("/?attic=4")
   take_hints(tab, 6)
   tab.click("Hint")
-  cross_off(tab, "-")
+  right_click(tab, "-")
   expect words(tab) == fourth_hints[6]
-  cross_off(tab, "6@4")
+  right_click(tab, "6@4")
   expect words(tab) == ""
   tab.click("Undo")
   expect words(tab) == ""
@@ -167,12 +167,12 @@ test "a hint keeps up with other crossings on its tile, but never offers a wrong
   tab = open_tab("/?attic=4")
   take_hints(tab, 1)
   tab.click("Hint")
-  cross_off(tab, "-")
+  right_click(tab, "-")
   expect words(tab).ends_with("Only every 4 from beat 1 is left for A2.")
   expect tab.is_visible("Fill in A2 for me")
   tab.click("Undo")
   expect words(tab) == fourth_hints[1]
-  cross_off(tab, "4@1")
+  right_click(tab, "4@1")
   expect words(tab) == ""
 }
 
@@ -180,7 +180,7 @@ test "a hint goes for good once it would leave an option that it didn't at first
   tab = open_tab("/?attic=4")
   take_hints(tab, 1)
   tab.click(css("#tile-A2"))
-  cross_off(tab, "-")
+  right_click(tab, "-")
   tab.click("Hint")
   expect words(tab).ends_with("Only every 4 from beat 1 is left for A2.")
   tab.right_click("dry, ruled out")
@@ -193,7 +193,7 @@ test "a hint waits for its one option to be marked, and goes at any mark" {
   tab = open_tab("/?attic=4")
   take_hints(tab, 5)
   tab.click("Hint")
-  cross_off(tab, "-")
+  right_click(tab, "-")
 
   // Every rhythm of this spacing is crossed off, so the key makes no mark.
   tab.press("4")
@@ -206,7 +206,7 @@ test "a hint that has come down to one option stays when all the rest are crosse
   tab = open_tab("/?attic=4")
   take_hints(tab, 1)
   tab.click("Hint")
-  cross_off(tab, "-")
+  right_click(tab, "-")
   tab.press("s")
   expect words(tab).ends_with("Only every 4 from beat 1 is left for A2.")
   if each(false, true) { tab.click("Fill in A2 for me") } else { mark(tab, "A2", "4@1") }

@@ -1,7 +1,7 @@
 // The Take out my leaks switch, and the Others strips that it shows.
 import test_tabs { BrowserTab, css, open_blank_tab, open_tab, wait }
 import ./listening { FakeSpeaker, beats_heard, beats_played, drip_in, listen }
-import ./reading { cross_off, mark, marks, matched_pans, others, ring, solve, strip }
+import ./reading { mark, marks, matched_pans, others, right_click, ring, solve, strip }
 import ./samples { attic_of }
 import ./speaker { Speaker }
 
@@ -110,7 +110,7 @@ test "in the largest attics, each line's others plays what it writes" {
 test "crossings take nothing out, and marks do so even while it plays" {
   tab = open_with_others("/?attic=5")
   tab.click(css("#tile-B1"))
-  cross_off(tab, "- 2@1 2@2 3@1 3@2 3@3 4@1 4@3 4@4 6@1 6@2 6@3 6@4 6@5 6@6")
+  right_click(tab, "- 2@1 2@2 3@1 3@2 3@3 4@1 4@3 4@4 6@1 6@2 6@3 6@4 6@5 6@6")
   expect tab.texts(css("#tile-B1 .left")) == ["1 left"] and others(tab, "B") == "ooo.ooo.ooo."
   tab.click("Listen to others for row B")
   wait(360ms * 10 + 200ms)

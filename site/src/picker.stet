@@ -2,7 +2,6 @@
 import icons { Icon }
 import widgets/dialog
 import ./address
-import ./game
 import ./level { Level, StopIndex }
 import ./saves
 import ./tour
@@ -72,15 +71,15 @@ pub view Picker(on.close) {
   </dialog.Dialog>
 }
 
-// The lamp is lit in each house whose attic has been solved.
+// The lamp is lit in each house whose attic has ever been solved.
 view StopButton(index: StopIndex, ...button) {
   live stop = tour.stops[index]
-  live is_solved = game.was_ever_solved(:tour(index))
+  live is_lit = saves.work(:tour(index)).is_lit
 
   <button
     class="stop plain"
-    class.lit={@is_solved}
-    aria-label="{index + 1}. {@stop.title}{if @is_solved { ", solved" } else { "" }}"
+    class.lit={@is_lit}
+    aria-label="{index + 1}. {@stop.title}{if @is_lit { ", solved" } else { "" }}"
     aria-current={address.level == Level.tour(index)}
     ...
   >
@@ -91,7 +90,7 @@ view StopButton(index: StopIndex, ...button) {
     </svg>
     {@stop.title}
     <small>
-      "{@stop.answer.grid.rows} × {@stop.answer.grid.columns}" if @is_solved { ", solved" }
+      "{@stop.answer.grid.rows} × {@stop.answer.grid.columns}" if @is_lit { ", solved" }
     </small>
   </button>
 }

@@ -23,7 +23,7 @@ pub fn marks(tab: BrowserTab) -> List<Text> {
     .map(label => Text(label.cut(',').0))
 }
 
-pub fn cross_off(tab: BrowserTab, codes: Str) {
+pub fn right_click(tab: BrowserTab, codes: Str) {
   for code in codes.words() { tab.right_click(role(:button, tile_of(code).describe())) }
 }
 

@@ -10,7 +10,7 @@ const sheet_prefix = "sheet/"
 const lamp_prefix = "lamp/"
 const aside_prefix = "unread/"
 
-// The sheet is none if it can't be read.
+// The sheet is none if it can't be read. The lamp is lit for good once the attic has been solved.
 pub data Work { sheet: Sheet?, is_lit: Bool }
 
 // What the browser held when this tab last looked, by key.
@@ -102,8 +102,8 @@ pub fn read_again() {
   @unsaved.retain((id, _) => @stored.get("{sheet_prefix}{id}") == before.get("{sheet_prefix}{id}"))
 }
 
-pub fn save(level: Level, sheet: Sheet, is_win: Bool) {
-  @unsaved[level.id()] = Work { sheet, is_lit: is_win or work(level).is_lit }
+pub fn save(level: Level, sheet: Sheet, is_solved: Bool) {
+  @unsaved[level.id()] = Work { sheet, is_lit: is_solved or work(level).is_lit }
   for id, waiting in copy @unsaved {
     if write(id, waiting) { _ = @unsaved.swap_remove(id) }
   }

@@ -45,7 +45,7 @@ fn keeps_jotted_silences(sheet: Sheet, grid: Grid, spot: Spot, tile: Tile) -> Bo
   tile.drip_beats().all(beat => lines.all(line => sheet.jot_at(line, beat) != :silent))
 }
 
-pub fn cross_off(edit sheet: Sheet, answer: Attic, spot: Spot, shows_strips: Bool) {
+pub fn use_silences(edit sheet: Sheet, answer: Attic, spot: Spot, shows_strips: Bool) {
   require spot < answer.tiles.size
   spec is_open = (old sheet).notes(spot).mark is none and (old sheet).guess(answer.grid) != answer
 

@@ -1,7 +1,7 @@
 import json
 import test_tabs { css, open_tab }
 import ./listening { FakeSpeaker }
-import ./reading { dial, mark, marks, strip }
+import ./reading { dial, mark, marks, right_click, strip }
 import ./samples { tile_of }
 import ./speaker { Speaker }
 
@@ -17,7 +17,7 @@ test "S crosses off what the silences forbid, on one tile, as one step, and mark
   tab.click("Undo")
   expect tab.texts(css("#tile-A1 .unknown")) == ["?"] and tab.is_disabled("Undo")
   tab.click("Redo")
-  reading.cross_off(tab, "- 6@4")
+  right_click(tab, "- 6@4")
   tab.press("s")
   expect dial(tab, "A1") == "2 left !..?..!..?.."
   tab.click(css("#tile-B1"))
@@ -32,7 +32,7 @@ test "S leaves a marked tile alone, and under Rule out it restores nothing" {
   tab.press("s")
   expect tab.stored(:local, "sheet/4") == saved
   tab.click(css("#tile-A2"))
-  reading.cross_off(tab, "- 4@1")
+  right_click(tab, "- 4@1")
   tab.click("Rule out")
   for _ in 0..2 {
     tab.press("s")
