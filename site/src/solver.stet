@@ -8,7 +8,7 @@ import ./sheet { Sheet }
 pub data Clue { line: Line, strip: Strip }
 
 // What one beat of one pan shows about one tile.
-pub data Deduction { spot: Spot, line: Line, beat: Beat, drips: Bool }
+data Deduction { spot: Spot, beat: Beat, drips: Bool }
 
 // What each tile might still be.
 pub type Options { pub readonly grid: Grid, pub readonly tiles: List<List<Tile>> }
@@ -26,7 +26,7 @@ pub spec fn Options.allows(self, attic: Attic) -> Bool {
   attic.grid == @grid and every spot in 0..@tiles.size { @tiles[spot].has(attic.tiles[spot]) }
 }
 
-pub spec fn Deduction.is_true_of(self, attic: Attic) -> Bool {
+spec fn Deduction.is_true_of(self, attic: Attic) -> Bool {
   @spot < attic.tiles.size and @permits(attic.tiles[@spot])
 }
 
@@ -72,7 +72,7 @@ pub spec fn Options.trails(self, sheet: Sheet, attic: Attic) -> Bool {
   attic.grid == @grid and @covers(sheet) and is_stuck(sheet, attic)
 }
 
-pub fn Deduction.permits(self, tile: Tile) -> Bool { tile.drips_on(@beat) == @drips }
+fn Deduction.permits(self, tile: Tile) -> Bool { tile.drips_on(@beat) == @drips }
 
 pub fn Options.new(grid: Grid) -> Options {
   claim every attic: Attic {
@@ -177,17 +177,15 @@ fn Options.deduce(self, clue: Clue, spot: Spot, beat: Beat) -> Deduction? {
     if @trails(sheet, attic) { stays_spent(self, sheet, attic, clue.line, spot, beat) }
   }
 
-  if most < pulse.fewest_drips {
-    return Deduction { spot, line: clue.line, beat, drips: true }
-  }
+  if most < pulse.fewest_drips { return Deduction { spot, beat, drips: true } }
 
   // A crowded beat always has room for one more drip.
   if pulse == :crowded or fewest < pulse.fewest_drips { return none }
-  Deduction { spot, line: clue.line, beat, drips: false }
+  Deduction { spot, beat, drips: false }
 }
 
 // Everything new that follows directly from the clues and these options.
-pub fn Options.deductions(self, clues: [Clue]) -> List<Deduction> {
+fn Options.deductions(self, clues: [Clue]) -> List<Deduction> {
   claim every deduction in result { deduction.spot < @tiles.size }
   claim every attic: Attic {
     if @allows(attic) and fits(attic, clues) {
@@ -216,7 +214,7 @@ pub fn Options.deductions(self, clues: [Clue]) -> List<Deduction> {
   found
 }
 
-pub fn Options.apply(edit self, deduction: Deduction) {
+fn Options.apply(edit self, deduction: Deduction) {
   require deduction.spot < @tiles.size
   claim @grid == old @grid
   claim every attic: Attic {
