@@ -4,42 +4,46 @@ import ./address
 import ./game
 import ./saves
 
+const bad_link = "The link's attic wasn't found, so another has opened instead."
+const total_loss = "Your saved work couldn't be read at all, so none of it is here."
+const partial_loss = "Some saved work couldn't be read, so marks or lamps may be missing."
 const unreadable = "This attic's saved work couldn't be read, so it has opened blank."
 
 // These stay until they're dismissed, or another attic is opened.
-var shown = List<Text>()
-var has_opened = false
+var shown = as_page_opens()
 
-task tell_on_opening {
-  restart on game.level
-
-  @shown.clear()
-  if address.came_by_bad_link and not @has_opened {
-    tell("The link's attic wasn't found, so another has opened instead.")
+fn as_page_opens() -> List<Text> {
+  about_link: List<Text> = if address.came_by_bad_link { [bad_link] } else { [] }
+  about_work: List<Text> = match saves.loss {
+    some(:total) => [total_loss]  // This speaks for the open attic too.
+    some(:partial) => [Text(partial_loss)] + as_attic_opens()
+    none => as_attic_opens()
   }
 
-  loss = if @has_opened { none } else { saves.loss }
-  @has_opened = true
-  if loss == :total {
-    tell("Your saved work couldn't be read at all, so none of it is here.")
-  }
+  about_link + about_work
+}
 
-  if loss == :partial {
-    tell("Some saved work couldn't be read, so marks or lamps may be missing.")
-  }
+fn as_attic_opens() -> List<Text> {
+  if game.is_unreadable { [unreadable] } else { [] }
+}
 
-  if loss != :total and game.is_unreadable { tell(unreadable) }
-
-  // The attic may yet be spoiled while it's open.
+task tell_as_another_attic_opens {
   loop {
-    await until not game.is_unreadable
-    await until game.is_unreadable
-    tell(unreadable)
+    open = game.level
+    await until game.level != open
+    @shown = as_attic_opens()
   }
 }
 
-fn tell(text: Str) {
-  if not @shown.has(text) { @shown.push(text) }
+// An attic may be spoiled while it's open.
+task tell_of_later_damage {
+  restart on game.level
+
+  loop {
+    await until not game.is_unreadable
+    await until game.is_unreadable
+    if not @shown.has(unreadable) { @shown.push(unreadable) }
+  }
 }
 
 pub view Notices() {
