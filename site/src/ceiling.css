@@ -95,6 +95,7 @@
 
 /* A high-contrast theme fills in the selected tile, and frames those that are sounding. */
 @media (forced-colors: active) {
+  /* Each !important here overrules a solved tile's colors, whose selectors are more specific. */
   .ceiling .tile { --halo: Canvas !important; transition: none }
 
   .tile[aria-current="true"] {
@@ -103,7 +104,7 @@
     background: Highlight !important;
     box-shadow: none;
 
-    span { color: inherit !important; border-color: currentColor }
+    span { color: inherit; border-color: currentColor }
   }
 
   .sounding::before { content: ""; position: absolute; inset: -4px; border: 4px solid CanvasText; border-radius: 8px }

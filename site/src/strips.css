@@ -101,6 +101,7 @@
   .strip .play[aria-pressed="true"],
   .numbers .tried { forced-color-adjust: none; color: HighlightText; background: Highlight }
 
+  /* Each !important here overrules a jot's border or hover, whose selectors are more specific. */
   .strip .cell {
     forced-color-adjust: none;
     border-color: CanvasText !important;
@@ -109,6 +110,8 @@
   }
 
   .strip .cell.tried { box-shadow: inset 2px 0 Highlight, inset -2px 0 Highlight }
+
+  /* Only another !important can overrule the cell's ground above. */
   .strip .cell.too-many { color: Canvas; background: CanvasText !important }
 
   .strip .cell.now {
