@@ -2,7 +2,7 @@ import json
 import test_tabs { BrowserTab, open_tab }
 import ./grid { Spot }
 import ./listening { FakeSpeaker }
-import ./reading { mark, marks }
+import ./reading { agree, mark, marks }
 import ./speaker { Speaker }
 
 with test_tabs, Speaker = FakeSpeaker {}
@@ -90,4 +90,41 @@ test "Undo and Redo retrace every step, whatever is saved for another attic" (st
 
     expect saved == versions[at]
   }
+}
+
+test "marks and starting over can be undone and redone" {
+  tab = open_tab("/?attic=4")
+  tab.click("Start over")
+  expect tab.is_disabled("Undo") and tab.is_disabled("Redo")
+  mark(tab, "A1", "-")
+  mark(tab, "B2", "-")
+  tab.double_click("Start over")
+  agree(tab)
+  expect marks(tab) == ["unknown", "unknown", "unknown", "unknown"]
+  tab.click("Undo")
+  tab.click("Undo")
+  expect marks(tab) == ["dry", "unknown", "unknown", "unknown"]
+  tab.click("Redo")
+  tab.reload()
+  expect marks(tab) == ["dry", "unknown", "unknown", "dry"]
+}
+
+test "Undo can't erase another tab's work" {
+  (first, second) = (open_tab("/?attic=4"), open_tab("/?attic=4"))
+  mark(first, "A1", "-")
+  mark(second, "A2", "-")
+  expect marks(first) == ["dry", "dry", "unknown", "unknown"]
+  expect first.is_disabled("Undo") and second.is_enabled("Undo")
+}
+
+test "Start over can still be undone after another tab has worked on a different attic" {
+  (first, second) = (open_tab("/?attic=4"), open_tab("/?attic=3"))
+  mark(first, "A1", "-")
+  first.click("Start over")
+  agree(first)
+  mark(second, "A2", "-")
+  expect first.is_enabled("Undo")
+  first.click("Undo")
+  expect marks(first) == ["dry", "unknown", "unknown", "unknown"]
+  expect marks(second) == ["unknown", "dry", "unknown", "unknown"]
 }

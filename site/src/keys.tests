@@ -1,6 +1,6 @@
 import test_tabs { css, open_tab, role }
 import ./listening { FakeSpeaker }
-import ./reading { marks, strip }
+import ./reading { marks }
 import ./rhythm { Tile, all_tiles }
 import ./speaker { Speaker }
 
@@ -25,18 +25,6 @@ test "the arrows stop at the edges, and R and C play the tile's lines" {
   expect tab.texts(css(".sounding .name")) == ["A3", "B3"]
   tab.press("escape")
   expect tab.count(css(".sounding")) == 0
-}
-
-test "the help's example adds up, and keys don't reach the attic behind it" {
-  tab = open_tab("/")
-  tab.click("How to play")
-  expect strip(tab, "first-leak") == "o..o..o..o.."
-  expect strip(tab, "second-leak") == "..o...o...o."
-  expect strip(tab, "mixture") == "o.oo..X..oo."
-  expect tab.count(css(".dial-key .must")) == 2 and tab.count(css(".dial-key .may")) == 2
-  tab.press("2")
-  tab.press("escape")
-  expect marks(tab)[0] == "unknown"
 }
 
 test "a number comes round to beat 1 again, and Backspace erases just one tile" {

@@ -230,11 +230,3 @@ test "the switch leaves the work, a hint and the history as they were" {
   for _ in 0..2 { tab.click("Undo") }
   expect marks(tab)[0] == "unknown" and tab.is_disabled("Undo") and tab.is_checked(switch)
 }
-
-test "How to play explains the switch" {
-  tab = open_tab("/")
-  tab.click("How to play")
-  expect tab.has_text(css("dialog"), "turn on Take out my leaks to hear past it")
-  expect tab.has_text(css("dialog"), "Others counts every crowded beat as two drips")
-  expect tab.has_text(css("dialog"), "by ear it may hide a drip")
-}

@@ -180,3 +180,30 @@ test "a shared record that's been cut short keeps what's left, and says that som
   expect marks(tab)[0] == "every 3 from beat 1"
   expect notices(tab) == ["Some saved work couldn't be read, so marks or lamps may be missing."]
 }
+
+test "each attic keeps its own marks, even with two tabs at work" {
+  (first, second) = (open_tab("/?attic=4"), open_tab("/?attic=3"))
+  mark(first, "A1", "2@1")
+  mark(second, "B2", "6@6")
+  mark(first, "A2", "-")
+  second.reload()
+  expect marks(second) == ["unknown", "unknown", "unknown", "every 6 from beat 6"]
+  second.visit("/?attic=4")
+  expect marks(second) == ["every 2 from beat 1", "dry", "unknown", "unknown"]
+}
+
+test "saved work that can't be read leaves a blank sheet" {
+  tab = open_tab("/?attic=4")
+  tab.store(:local, "progress", "not json")
+  tab.reload()
+  mark(tab, "A1", "-")
+  expect marks(tab) == ["dry", "unknown", "unknown", "unknown"]
+}
+
+test "an attic can still be solved when nothing can be saved" {
+  tab = open_tab("/?attic=2")
+  tab.set_storage_full(true)
+  mark(tab, "A2", "3@2")
+  mark(tab, "B1", "6@4")
+  expect tab.is_visible("Every leak is found.")
+}
