@@ -1,6 +1,6 @@
-import json
 import test_tabs { BrowserTab, css, open_tab }
 import ./listening { FakeSpeaker }
+import ./other_tab { mark_elsewhere, save_elsewhere }
 import ./reading { dial, mark, marks, right_click }
 import ./sheet { Sheet }
 import ./speaker { Speaker }
@@ -227,8 +227,7 @@ test "a hint that still leaves two options is carried out by using silences" {
 test "a hint's button doesn't take off a mark that another tab has made" {
   tab = open_tab("/?attic=4")
   tab.click("Hint")
-  marked = `{"tiles":[[2,{"mark":"dry","ruled_out":[]}]],"jots":[]}`
-  tab.store(:local, "sheet/4", marked, is_heard: false)
+  mark_elsewhere(tab, "4", 2, "-", is_heard: false)
   tab.click("Fill in B1 for me")
   expect marks(tab)[2] == "dry" and words(tab) == ""
 }
@@ -259,7 +258,7 @@ test "Cloudburst's 37th hint rests on a tile that has no mark yet" {
   }
 
   tab = open_tab("/?attic=12")
-  tab.store(:local, "sheet/12", json.encode(work))
+  save_elsewhere(tab, "12", work)
   tab.click("Hint")
   expect words(tab)
     == "Beat 3 of column 3 is single, and C3 must drip then, so B3 can't. Only dry is left for B3."

@@ -1,27 +1,15 @@
-import json
 import test_tabs { BrowserTab, open_tab }
 import ./grid { Spot }
 import ./listening { FakeSpeaker }
+import ./other_tab { mark_elsewhere, saved_sheet }
 import ./reading { agree, mark, marks }
 import ./speaker { Speaker }
 
 with test_tabs, Speaker = FakeSpeaker {}
 
-fn stored(tab: BrowserTab, id: Str) -> Sheet {
-  text = tab.stored(:local, "sheet/{id}") else return Sheet()
-  json.try_decode<Sheet>(text) else panic("the saved work can't be read")
-}
-
-// Saves as another tab would. A tab that's frozen, or in the back/forward cache, doesn't hear it.
-fn mark_dry_elsewhere(tab: BrowserTab, id: Str, spot: Spot, is_heard: Bool) {
-  var work = stored(tab, id)
-  work.toggle_mark(spot, :dry)
-  tab.store(:local, "sheet/{id}", json.encode(work), is_heard: is_heard)
-}
-
 test "a mark doesn't erase one that this tab never heard of" {
   tab = open_tab("/?attic=4")
-  mark_dry_elsewhere(tab, "4", 2, is_heard: false)
+  mark_elsewhere(tab, "4", 2, "-", is_heard: false)
   mark(tab, "A1", "3@1")
   tab.reload()
   expect marks(tab) == ["every 3 from beat 1", "unknown", "dry", "unknown"]
@@ -30,7 +18,7 @@ test "a mark doesn't erase one that this tab never heard of" {
 test "an Undo that would erase such a mark shows it instead" {
   tab = open_tab("/?attic=4")
   mark(tab, "A1", "3@1")
-  mark_dry_elsewhere(tab, "4", 2, is_heard: false)
+  mark_elsewhere(tab, "4", 2, "-", is_heard: false)
   tab.click("Undo")
   expect marks(tab) == ["every 3 from beat 1", "unknown", "dry", "unknown"]
   expect tab.is_disabled("Undo") and tab.is_disabled("Redo")
@@ -54,7 +42,7 @@ type Step = press(Key) | elsewhere(spot: OtherSpot, is_heard: Bool)
 fn take_step(tab: BrowserTab, step: Step) {
   match step {
     :press(key) => tab.press(key.chord)
-    :elsewhere(spot, is_heard) => mark_dry_elsewhere(tab, "12", spot, is_heard)
+    :elsewhere(spot, is_heard) => mark_elsewhere(tab, "12", spot, "-", is_heard: is_heard)
   }
 }
 
@@ -64,7 +52,7 @@ test "no edit, Undo or Redo changes a tile that another tab has saved" (steps: [
   var theirs = Sheet()
   for step in steps {
     take_step(tab, step)
-    saved = stored(tab, "12")
+    saved = saved_sheet(tab, "12")
     if step is :elsewhere(spot, _) { theirs.toggle_mark(spot, :dry) }
     for spot in 4..16 { expect saved.notes(spot) == theirs.notes(spot) }
   }
@@ -76,7 +64,7 @@ test "Undo and Redo retrace every step, whatever is saved for another attic" (st
   var versions: List<Sheet> = [Sheet()], at = 0
   for step in steps {
     take_step(tab, step)
-    saved = stored(tab, "4")
+    saved = saved_sheet(tab, "4")
     match step {
       :press(:undo) => at = max(at - 1, 0)
       :press(:redo) => at = min(at + 1, versions.size - 1)

@@ -1,8 +1,7 @@
-import json
 import test_tabs { BrowserTab, css, open_tab, wait }
 import ./listening { FakeSpeaker, beats_heard, beats_played, drip_in, listen, metronome_in }
+import ./other_tab { mark_elsewhere }
 import ./reading { mark, ring }
-import ./samples { Scribble, scribbled, tile_of }
 import ./sound { Sound }
 
 with test_tabs, Speaker = FakeSpeaker {}
@@ -172,10 +171,8 @@ fn make(tab: BrowserTab, move: Move) {
     :press(key) => tab.press(key)
     :take_hint => tab.click("Fill in B1 for me")
     :turn_switch => tab.click("Take out my leaks")
-    :solve_elsewhere => {
-      leaks = [(0, "4@3"), (1, "2@2"), (3, "6@5")]
-      work = scribbled(leaks.map(((spot, code)) => Scribble.mark(spot, tile_of(code))))
-      tab.store(:local, "sheet/3", json.encode(work))
+    :solve_elsewhere => for (spot, code) in [(0, "4@3"), (1, "2@2"), (3, "6@5")] {
+      mark_elsewhere(tab, "3", spot, code)
     }
   }
 }

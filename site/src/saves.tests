@@ -1,5 +1,6 @@
 import test_tabs { BrowserTab, css, open_blank_tab, open_tab, role }
 import ./listening { FakeSpeaker }
+import ./other_tab { mark_elsewhere }
 import ./reading { agree, mark, marks, notices }
 import ./samples { fourth_sheet, old_progress }
 import ./speaker { Speaker }
@@ -140,7 +141,7 @@ test "a save that was refused isn't made later over another tab's work" {
   tab.click("5. The Box Room")
   expect tab.count(role(:alert)) == 1
   tab.set_storage_full(false)
-  tab.store(:local, "sheet/4", fourth_sheet, is_heard: each(true, false))
+  mark_elsewhere(tab, "4", 0, "3@1", is_heard: each(true, false))
   mark(tab, "A1", "-")
   expect tab.stored(:local, "sheet/4") == fourth_sheet
 }

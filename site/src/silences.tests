@@ -1,8 +1,7 @@
-import json
 import test_tabs { css, open_tab }
 import ./listening { FakeSpeaker }
+import ./other_tab { mark_elsewhere }
 import ./reading { dial, mark, marks, right_click, strip }
-import ./samples { tile_of }
 import ./speaker { Speaker }
 
 with test_tabs, Speaker = FakeSpeaker {}
@@ -62,10 +61,9 @@ test "with the strips off, S uses only the jotted silences, right or wrong" {
 }
 
 test "S leaves a solved attic alone, even if this tab hasn't heard that it's solved" {
-  var solved = Sheet()
-  solved.toggle_mark(1, tile_of("4@1"))
   tab = open_tab("/?attic=1")
-  tab.store(:local, "sheet/1", json.encode(solved), is_heard: each(true, false))
+  mark_elsewhere(tab, "1", 1, "4@1", is_heard: each(true, false))
+  solved = tab.stored(:local, "sheet/1")
   tab.press("s")
-  expect tab.stored(:local, "sheet/1") == json.encode(solved)
+  expect solved is not none and tab.stored(:local, "sheet/1") == solved
 }
