@@ -1,5 +1,5 @@
 import test_tabs { BrowserTab, css, open_tab, wait }
-import ./listening { FakeSpeaker, beats_heard, beats_played, drip_in }
+import ./listening { FakeSpeaker, beats_heard, sounds_heard, strip_heard }
 import ./reading { agree, mark, marks, strip }
 import ./sound { Sound }
 import ./speaker { Speaker }
@@ -35,9 +35,9 @@ test "the score has each leak's own rhythm, with the tune on top" {
 test "the piece starts by itself, brings the pans in, and ends after eight bars" {
   tab = solve_fourth_attic()
   wait(1m)
-  bars = beats_played().chunks(12).map(bar => bar.map(sounds => "{sounds.size}").join(""))
+  bars = sounds_heard().chunks(12).map(bar => bar.map(sounds => "{sounds.size}").join(""))
   expect bars == ["100100100100", "200110101100"] + List.filled(6, Text("201110102100"))
-  expect beats_played().all(sounds => sounds.all(sound => sound is :tuned(_)))
+  expect sounds_heard().all(sounds => sounds.all(sound => sound is :tuned(_)))
   expect tab.is_visible("Play it")
 }
 
@@ -45,8 +45,8 @@ test "the piece keeps its own tempo, and the speaker is given its pitches" {
   _ = solve_fourth_attic()
   wait(190ms * 12 + 100ms)
   expect beats_heard().map(beat => beat.length_ms) == List.filled(13, 190)
-  expect beats_played()[0] == [Sound.tuned(74)]
-  expect beats_played()[12] == [Sound.tuned(59), Sound.tuned(81)]
+  expect sounds_heard()[0] == [Sound.tuned(74)]
+  expect sounds_heard()[12] == [Sound.tuned(59), Sound.tuned(81)]
 }
 
 test "the pans that are struck light up" {
@@ -63,12 +63,12 @@ test "a solved attic stays solved after a reload, and waits to be played" {
   tab = solve_fourth_attic()
   tab.click("Stop")
   tab.reload()
-  played = beats_played().size
+  played = beats_heard().size
   wait(2s)
-  expect beats_played().size == played
+  expect beats_heard().size == played
   tab.click("Play it")
   wait(100ms)
-  expect beats_played().size == played + 1
+  expect beats_heard().size == played + 1
 }
 
 test "starting over in the middle of the piece stops it" {
@@ -76,9 +76,9 @@ test "starting over in the middle of the piece stops it" {
   wait(1s)
   tab.click("Start over")
   agree(tab)
-  played = beats_played().size
+  played = beats_heard().size
   wait(2s)
-  expect beats_played().size == played
+  expect beats_heard().size == played
   expect marks(tab) == ["unknown", "unknown", "unknown", "unknown"]
   expect tab.count(css(".tried")) == 0
 }
@@ -125,12 +125,12 @@ test "Undo stops the piece but not a pan, and Redo starts the piece again" {
   tab.press("ctrl+shift+z")
   wait(1s)
   expect tab.is_visible("Bar 1 of 8") and tab.is_focused(css("#finale"))
-  expect beats_played()[16..] == beats_played()[..5]
+  expect sounds_heard()[16..] == sounds_heard()[..5]
   tab.click("Play row A")
   tab.press("ctrl+z")
   wait(360ms * 12)
   expect tab.is_visible("Tile A2")
-  expect beats_played()[21..].map(sounds => drip_in(sounds)).join("") == "o...o...o..."
+  expect strip_heard()[21..] == "o...o...o..."
 }
 
 test "an attic that another tab solves shows its score, and waits to be played" {

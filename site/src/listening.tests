@@ -1,5 +1,7 @@
 // A speaker for tests, and helpers that write down what it has played so far.
 import test_tabs { BrowserTab, wait }
+import ./attic { Pulse }
+import ./samples { written }
 import ./sound { Sound }
 import ./speaker { Speaker }
 
@@ -40,20 +42,27 @@ pub fn beats_heard() -> List<SentBeat> {
   Speaker.beats.filter(beat => beat.start <= now)
 }
 
-pub fn beats_played() -> List<List<Sound>> { beats_heard().map(beat => beat.sounds) }
+// The sounds of each beat that has been heard.
+pub fn sounds_heard() -> List<List<Sound>> { beats_heard().map(beat => beat.sounds) }
 
-// Clicks a control, and writes the drips of the first twelve beats that follow as a strip.
+// The drips of each beat that has been heard, written as a strip.
+pub fn strip_heard() -> Text { written(sounds_heard().map(sounds => pulse_in(sounds))) }
+
+// The same for the metronome, with "K" for a knock and "-" for a tick.
+pub fn metronome_heard() -> Text { sounds_heard().map(sounds => metronome_in(sounds)).join("") }
+
+// Clicks a control, and gives the strip of the first twelve beats that follow.
 pub fn listen(tab: BrowserTab, control: Str) -> Text {
-  first = beats_played().size
+  first = beats_heard().size
   tab.click(control)
   wait(360ms * 12)
-  beats_played()[first..first + 12].map(sounds => drip_in(sounds)).join("")
+  strip_heard()[first..first + 12]
 }
 
-pub fn drip_in(sounds: [Sound]) -> Text {
-  if sounds.has(:splash) { "X" } else if sounds.has(:plink) { "o" } else { "." }
+fn pulse_in(sounds: [Sound]) -> Pulse {
+  if sounds.has(:splash) { :crowded } else if sounds.has(:plink) { :single } else { :silent }
 }
 
-pub fn metronome_in(sounds: [Sound]) -> Text {
+fn metronome_in(sounds: [Sound]) -> Text {
   if sounds.has(:knock) { "K" } else if sounds.has(:tick) { "-" } else { "" }
 }

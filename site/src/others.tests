@@ -1,6 +1,6 @@
 // The Take out my leaks switch, and the Others strips that it shows.
 import test_tabs { BrowserTab, css, open_blank_tab, open_tab, wait }
-import ./listening { FakeSpeaker, beats_heard, beats_played, drip_in, listen }
+import ./listening { FakeSpeaker, beats_heard, listen, strip_heard }
 import ./reading { mark, marks, matched_pans, others, right_click, ring, solve, strip }
 import ./samples { attic_of }
 import ./speaker { Speaker }
@@ -119,8 +119,7 @@ test "crossings take nothing out, and marks do so even while it plays" {
   wait(360ms * 12)
   tab.click("Undo")
   wait(360ms * 13)
-  expect beats_played().map(sounds => drip_in(sounds)).join("")
-    == "ooo.ooo.ooo." + "o.o.o.o.o.o." + "ooo.ooo.ooo."
+  expect strip_heard() == "ooo.ooo.ooo." + "o.o.o.o.o.o." + "ooo.ooo.ooo."
 }
 
 test "it has the tempo, the only playhead, and its line's tiles lit" {
@@ -182,7 +181,7 @@ test "turning the switch stops yours or others, in this tab or from another" {
     wait(500ms)
     turner.click(switch)
     wait(5s)
-    expect beats_played().size == 2 * (count + 1)
+    expect beats_heard().size == 2 * (count + 1)
     expect tab.count(css(".now, .sounding, .play[aria-pressed=true]")) == 0
   }
 }
@@ -197,7 +196,7 @@ test "a pan plays on unchanged as the switch is turned, which is no step for Und
     wait(360ms * 7)
   }
 
-  expect beats_played().map(sounds => drip_in(sounds)).join("") == ".ooo.ooo.ooo.oo"
+  expect strip_heard() == ".ooo.ooo.ooo.oo"
 }
 
 test "the piece takes over from others, and plays on as the switch is turned" {

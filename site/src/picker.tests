@@ -1,5 +1,5 @@
 import test_tabs { BrowserTab, css, open_blank_tab, open_tab, role, wait }
-import ./listening { FakeSpeaker, beats_played }
+import ./listening { FakeSpeaker, beats_heard }
 import ./reading { agree, mark, marks, solve }
 import ./samples { fourth_sheet }
 import ./speaker { Speaker }
@@ -41,7 +41,7 @@ test "going back to a smaller attic leaves the sound, the selection and the hist
   wait(100ms)
   tab.back()
   wait(2s)
-  expect beats_played().size == 1
+  expect beats_heard().size == 1
   expect tab.is_visible("Tile A1") and tab.is_disabled("Undo") and not tab.is_checked("Rule out")
   expect marks(tab) == ["unknown", "unknown", "unknown", "unknown"]
 }

@@ -1,5 +1,5 @@
 import test_tabs { BrowserTab, css, open_tab, wait }
-import ./listening { FakeSpeaker, beats_heard, beats_played, drip_in, listen, metronome_in }
+import ./listening { FakeSpeaker, beats_heard, listen, metronome_heard, sounds_heard, strip_heard }
 import ./other_tab { mark_elsewhere }
 import ./reading { mark, ring }
 import ./sound { Sound }
@@ -20,7 +20,7 @@ test "a pan loops until it's clicked again" {
   wait(360ms * 23 + 200ms)
   tab.click("Play row A")
   wait(5s)
-  expect beats_played().map(sounds => drip_in(sounds)).join("") == "X..oo.o.oo..X..oo.o.oo.."
+  expect strip_heard() == "X..oo.o.oo..X..oo.o.oo.."
   expect tab.attribute("Play row A", "aria-pressed") == "false"
 }
 
@@ -42,7 +42,7 @@ test "the metronome knocks on beat 1, and can be turned off in the middle of a l
   wait(360ms * 3)
 
   // The third beat starts within half a second of the change.
-  expect beats_played() == [[Sound.knock], [Sound.tick], [Sound.tick], [], []]
+  expect sounds_heard() == [[Sound.knock], [Sound.tick], [Sound.tick], [], []]
 }
 
 test "a pan, yours and others all knock on beat 1 of each loop, unless the metronome is off" {
@@ -60,8 +60,8 @@ test "a pan, yours and others all knock on beat 1 of each loop, unless the metro
   if not has_metronome { tab.click("Metronome") }
   tab.click(control)
   wait(360ms * 23 + 200ms)
-  expect beats_played().size == 24
-  expect beats_played().map(sounds => metronome_in(sounds)).join("") == one_loop.repeat(2)
+  expect beats_heard().size == 24
+  expect metronome_heard() == one_loop.repeat(2)
 }
 
 test "going to another attic stops the dripping, and its pans then play its own leaks" {
@@ -71,7 +71,7 @@ test "going to another attic stops the dripping, and its pans then play its own 
   tab.click("Attics")
   tab.click("1. First Drop")
   wait(5s)
-  expect beats_played().size == 1
+  expect beats_heard().size == 1
   expect listen(tab, "Play row A") == "o...o...o..."
 }
 
@@ -102,7 +102,7 @@ test "hiding the tab stops the dripping" {
   wait(100ms)
   tab.hide()
   wait(5s)
-  expect beats_played().size == 1
+  expect beats_heard().size == 1
 }
 
 test "a browser with no sound says so, and still shows the beat" {
@@ -126,9 +126,9 @@ test "with no sound, the playhead still keeps the tempo" {
 }
 
 fn is_sounding() -> Bool {
-  count = beats_played().size
+  count = beats_heard().size
   wait(400ms)
-  beats_played().size > count
+  beats_heard().size > count
 }
 
 test "yours stops for good once the selected tile has left its line" {

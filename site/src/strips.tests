@@ -1,5 +1,5 @@
 import test_tabs { css, open_tab, wait }
-import ./listening { FakeSpeaker, beats_played, drip_in, listen }
+import ./listening { FakeSpeaker, listen, strip_heard }
 import ./reading { mark, notices, ring, strip }
 import ./speaker { Speaker }
 
@@ -47,7 +47,7 @@ test "a mark that's made while yours is playing joins in" {
   wait(360ms * 6)
 
   // Beat 5 starts within half a second of the mark.
-  expect beats_played().map(sounds => drip_in(sounds)).join("") == "......o.o."
+  expect strip_heard() == "......o.o."
 }
 
 test "pointing at a rhythm lights its beats, and otherwise the mark's are lit" {
