@@ -1,20 +1,15 @@
 #!/usr/bin/env node
 // Looks at the strips and the choices with the browser's forced colors on.
 import assert from "node:assert/strict"
+import { readFile } from "node:fs/promises"
 import { test } from "node:test"
 import { look, themes } from "./support/looking.mjs"
 import { marking, takeOutMyLeaks } from "./support/recording.mjs"
 
+const signs = JSON.parse(await readFile("site/src/signs.json", "utf8"))
+
 // Writes a strip by what it says to a screen reader.
 async function written(page, id) {
-  const signs = {
-    "silent": ".",
-    "single": "o",
-    "silent, too many": "!",
-    "single, too many": "O",
-    "silent, may be more": "?",
-  }
-
   return (await page.labels(`#${id} .cell`)).map(label => signs[label.split(": ")[1]]).join("")
 }
 

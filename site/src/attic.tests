@@ -1,4 +1,4 @@
-import ./samples { attic_from, attic_of, symbol, written }
+import ./samples { attic_from, attic_of, sign, written }
 
 test "each row and column mixes its own leaks" {
   attic = attic_of("2@1 3@1 - / 4@2 - 6@6")
@@ -39,21 +39,8 @@ test "strips match dropping each drip into its two pans" (grid: Grid, tiles: [Ti
   }
 }
 
-// Writes what remains of a line. "!" is silent and too many, "+" is single and may be more, and "?"
-// is silent and may be more.
 fn remains(answer: Attic, guess: Attic, line: Line) -> Text {
-  var marks = ""
-  for left in answer.others(guess, line) {
-    marks.add(match (left.pulse, left.flag) {
-      (pulse, none) => symbol(pulse)
-      (:silent, some(:too_many)) => "!"
-      (:single, some(:may_be_more)) => "+"
-      (:silent, some(:may_be_more)) => "?"
-      else => panic("a beat has a flag that doesn't suit it")
-    })
-  }
-
-  marks
+  answer.others(guess, line).map(left => sign(left.pulse, flag: left.flag)).join("")
 }
 
 test "a crowded beat counts as two drips, of which each marked leak takes one away" {

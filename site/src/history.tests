@@ -1,5 +1,4 @@
 import test_tabs { BrowserTab, open_tab }
-import ./grid { Spot }
 import ./listening { FakeSpeaker }
 import ./other_tab { mark_elsewhere, saved_sheet }
 import ./reading { agree, mark, marks }

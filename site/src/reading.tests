@@ -1,7 +1,7 @@
 // Helpers that mark tiles as a player would, and read the page's drawings back.
 import test_tabs { BrowserTab, css, role }
-import ./attic { Attic, Pulse }
-import ./samples { symbol, tile_of }
+import ./attic { Attic, Flag, Pulse }
+import ./samples { sign, tile_of }
 
 pub fn mark(tab: BrowserTab, name: Str, code: Str) {
   tab.click(css("#tile-{name}"))
@@ -45,42 +45,43 @@ pub fn matched_pans(tab: BrowserTab) -> Text { tab.texts(css(".pan:has(.matched)
 
 // The marks round a pan's rim, clockwise from the top.
 pub fn ring(tab: BrowserTab, label: Str) -> Text {
-  twelve_marks(tab, (beat, name) => "#pan-{label} .ring > .{name}:nth-child({beat})")
+  twelve_signs(tab, (beat, name) => "#pan-{label} .ring > .{name}:nth-child({beat})", _ => none)
 }
 
-// A strip in the notebook, whose beats come after its button.
+// A strip's beats, which come after its button or its name. This leaves out their flags.
 pub fn strip(tab: BrowserTab, id: Str) -> Text {
-  twelve_marks(tab, (beat, name) => "#{id} > :nth-child({beat + 1}) .{name}")
+  twelve_signs(tab, (beat, name) => "{cell(id, beat)} .{name}", _ => none)
 }
 
-// A line's Others strip. "!" is silent and too many, "+" is single and may be more, and "?" is
-// silent and may be more.
-pub fn others(tab: BrowserTab, label: Str) -> Text {
-  var marks = ""
-  for at, sign in strip(tab, "others-{label}").bytes {
-    cell = "#others-{label} > :nth-child({at + 2})"
-    flags = (tab.count(css("{cell}.too-many")) > 0, tab.count(css("{cell}.may-be-more")) > 0)
-    marks.push(match (sign, flags) {
-      (_, (false, false)) => sign
-      ('.', (true, false)) => '!'
-      ('o', (false, true)) => '+'
-      ('.', (false, true)) => '?'
-      else => panic("a beat has a flag that doesn't suit it")
-    })
-  }
+// A line's Yours and Others strips, with their flags.
+pub fn yours(tab: BrowserTab, label: Str) -> Text { flagged_strip(tab, "yours-{label}") }
 
-  marks
+pub fn others(tab: BrowserTab, label: Str) -> Text { flagged_strip(tab, "others-{label}") }
+
+fn flagged_strip(tab: BrowserTab, id: Str) -> Text {
+  twelve_signs(tab, (beat, name) => "{cell(id, beat)} .{name}", beat => flag_of(tab, id, beat))
 }
 
-// A blank beat is "_".
-fn twelve_marks(tab: BrowserTab, selector: fn(Int, Str) -> Text) -> Text {
-  var marks = ""
+fn cell(id: Str, beat: Int) -> Text { "#{id} > :nth-child({beat + 1})" }
+
+fn flag_of(tab: BrowserTab, id: Str, beat: Int) -> Flag? {
+  raised = Flag.all.filter(
+    flag => tab.count(css("{cell(id, beat)}.{flag.name.replace("_", "-")}")) > 0
+  )
+
+  expect raised.size <= 1
+  raised.first()
+}
+
+fn twelve_signs(tab: BrowserTab, selector: fn(Int, Str) -> Text, flag_at: fn(Int) -> Flag?) -> Text {
+  var signs = ""
   for beat in 1..=12 {
-    if tab.count(css(selector(beat, "blank"))) > 0 { marks.add("_") }
+    flag = flag_at(beat)
+    if tab.count(css(selector(beat, "blank"))) > 0 { signs.add(sign(none, flag: flag)) }
     for pulse in Pulse.all {
-      if tab.count(css(selector(beat, pulse.name))) > 0 { marks.add(symbol(pulse)) }
+      if tab.count(css(selector(beat, pulse.name))) > 0 { signs.add(sign(pulse, flag: flag)) }
     }
   }
 
-  marks
+  signs
 }

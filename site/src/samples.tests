@@ -1,5 +1,6 @@
 // Helpers with which the other tests write attics and read strips.
-import ./attic { Attic, Pulse }
+import json
+import ./attic { Attic, Flag, Pulse }
 import ./grid { Grid, Line }
 import ./rhythm { Beat, Tile }
 import ./sheet { Sheet }
@@ -31,13 +32,18 @@ pub fn scribbled(scribbles: [Scribble]) -> Sheet {
   notes
 }
 
-pub table symbol(pulse: Pulse) -> Str {
-  :silent  => "."
-  :single  => "o"
-  :crowded => "X"
+// The sign for each kind of beat, by what it says to a screen reader. The scripts in test/ read
+// the same file.
+const signs_text: Str = embed "signs.json"
+const signs = json.try_decode<Map<Text, Text>>(signs_text) else panic("signs.json is miswritten")
+
+pub fn sign(pulse: Pulse?, flag: Flag? = none) -> Text {
+  name = pulse?.name else "blank"
+  words: Text = if flag is some(raised) { "{name}, {raised.words}" } else { name }
+  signs.get(words) else panic("a beat has a flag that doesn't suit it")
 }
 
-pub fn written(strip: [Pulse]) -> Text { strip.map(pulse => symbol(pulse)).join("") }
+pub fn written(strip: [Pulse]) -> Text { strip.map(pulse => sign(pulse)).join("") }
 
 pub const fourth_sheet =
   `{"tiles":[[0,{"mark":{"leak":{"spacing":"three","first":0}},"ruled_out":[]}]],"jots":[]}`

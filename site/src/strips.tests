@@ -1,6 +1,6 @@
 import test_tabs { css, open_tab, wait }
 import ./listening { FakeSpeaker, listen, strip_heard }
-import ./reading { mark, notices, ring, strip }
+import ./reading { mark, notices, ring, strip, yours }
 import ./speaker { Speaker }
 
 with test_tabs, Speaker = FakeSpeaker {}
@@ -29,10 +29,9 @@ test "yours is the mixture of the marks, with each drip too many shown" {
 test "yours never has too many on a beat that's crowded in the pan" {
   tab = open_tab("/?attic=12")
   for name in ["C1", "C2", "C3"] { mark(tab, name, "6@2") }
-  expect strip(tab, "clue-C") == "oXXooXoXXooX" and strip(tab, "yours-C") == ".X.....X...."
-  expect tab.count(css("#yours-C :is(.too-many, .may-be-more)")) == 0
+  expect strip(tab, "clue-C") == "oXXooXoXXooX" and yours(tab, "C") == ".X.....X...."
   for name in ["C1", "C2"] { mark(tab, name, "6@1") }
-  expect strip(tab, "yours-C") == "Xo....Xo...." and tab.count(css("#yours-C .too-many")) == 2
+  expect yours(tab, "C") == "#o....#o...."
   for beat in [1, 7] {
     expect tab.name_of(css("#yours-C > :nth-child({beat + 1})")) == "Beat {beat}: crowded, too many"
   }
