@@ -4,7 +4,7 @@ import assert from "node:assert/strict"
 import { readFile } from "node:fs/promises"
 import { test } from "node:test"
 import { look, themes } from "./support/looking.mjs"
-import { marking, takeOutMyLeaks } from "./support/recording.mjs"
+import { marking, takeOutMyLeaks } from "./support/steps.mjs"
 
 const signs = JSON.parse(await readFile("site/src/signs.json", "utf8"))
 

@@ -5,7 +5,7 @@ import assert from "node:assert/strict"
 import { readFile, readdir } from "node:fs/promises"
 import { test } from "node:test"
 import { look, themes } from "./support/looking.mjs"
-import { fourthAttic, marking, takeOutMyLeaks, writtenStrips } from "./support/recording.mjs"
+import { fourthAttic, marking, takeOutMyLeaks, writtenStrips } from "./support/steps.mjs"
 
 const hint = ".paper header button"
 const fourHints = Array(4).fill([hint, ".hint button"]).flat()

@@ -2,7 +2,8 @@
 // Listens to the built page while it's held up, as a modest phone is by each mark.
 import assert from "node:assert/strict"
 import { test } from "node:test"
-import { audible, fourthAttic, marking, record, takeOutMyLeaks, tempo, tempos } from "./support/recording.mjs"
+import { audible, record } from "./support/recording.mjs"
+import { fourthAttic, marking, takeOutMyLeaks, tempo, tempos } from "./support/steps.mjs"
 
 for (const lengthMs of tempos) {
   test(`every beat lasts ${lengthMs} ms through eight hold-ups of 300`, async () => {

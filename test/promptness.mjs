@@ -2,7 +2,8 @@
 // Beats are sent to the speaker well ahead. These check that the player doesn't have to wait for them.
 import assert from "node:assert/strict"
 import { test } from "node:test"
-import { audible, marking, metronome, record, strip, tempo, tempos, visit } from "./support/recording.mjs"
+import { audible, record, strip } from "./support/recording.mjs"
+import { marking, metronome, tempo, tempos, visit } from "./support/steps.mjs"
 
 // The first beat sounds this long after the click.
 const startMs = 90

@@ -2,7 +2,8 @@
 // Listens to the built page on a device that stalls, or is slow to synthesize.
 import assert from "node:assert/strict"
 import { test } from "node:test"
-import { firstTempest, fourthAttic, marking, record } from "./support/recording.mjs"
+import { record } from "./support/recording.mjs"
+import { firstTempest, fourthAttic, marking } from "./support/steps.mjs"
 
 // The metronome alone, in the first attic's dry row. The knock is left out, since it rings longer.
 async function gapsBetweenTicks(steps) {

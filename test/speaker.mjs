@@ -2,7 +2,8 @@
 // Listens to what the built page really puts out. The tests in site/src use a fake speaker.
 import assert from "node:assert/strict"
 import { test } from "node:test"
-import { audible, firstTempest, fourthAttic, marking, metronome, record, strip, takeOutMyLeaks, tempo, tempos } from "./support/recording.mjs"
+import { audible, record, strip } from "./support/recording.mjs"
+import { firstTempest, fourthAttic, marking, metronome, takeOutMyLeaks, tempo, tempos } from "./support/steps.mjs"
 
 const rowA = "X..oo.o.oo.."
 

@@ -2,7 +2,8 @@
 // Listens to the built page as one track takes over from another.
 import assert from "node:assert/strict"
 import { test } from "node:test"
-import { audible, marking, metronome, record, strip } from "./support/recording.mjs"
+import { audible, record, strip } from "./support/recording.mjs"
+import { marking, metronome } from "./support/steps.mjs"
 
 test("a pan is heard at once, and so is another that takes over from it", async () => {
   const wave = await record("/?attic=4", [metronome, "#pan-A", 960, "#pan-2", 13 * 360])

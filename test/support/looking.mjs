@@ -1,7 +1,7 @@
 // Looks at the built page under a high-contrast theme, by taking pictures of it in Chromium.
 import assert from "node:assert/strict"
 import { readFile } from "node:fs/promises"
-import { visit } from "./recording.mjs"
+import { visit } from "./steps.mjs"
 
 const darkroom = await readFile(new URL("darkroom.js", import.meta.url), "utf8")
 
