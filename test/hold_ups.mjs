@@ -2,8 +2,8 @@
 // Listens to the built page while it's held up, as a modest phone is by each mark.
 import assert from "node:assert/strict"
 import { test } from "node:test"
-import { audible, record } from "./support/recording.mjs"
-import { fourthAttic, marking, takeOutMyLeaks, tempo, tempos } from "./support/steps.mjs"
+import { audible, record, startMs } from "./support/recording.mjs"
+import { fourthAttic, marking, takeOutMyLeaks, tempo, tempos, visit } from "./support/steps.mjs"
 
 for (const lengthMs of tempos) {
   test(`every beat lasts ${lengthMs} ms through eight hold-ups of 300`, async () => {
@@ -51,4 +51,39 @@ test("every note of the piece falls on its beat through eight hold-ups of 300", 
 
   assert.ok(expected.part(8500).peak() > audible)
   assert.equal(heard.firstDifferenceMs(expected), undefined)
+})
+
+// The metronome alone, in the first attic's dry row. The knock is left out, since it rings longer.
+async function gapsBetweenTicks(steps) {
+  return (await record("/?attic=1", steps)).part(300).gapsMs(30)
+}
+
+test("a pan doesn't rush after the page has stalled", async () => {
+  const gaps = await gapsBetweenTicks(["#pan-B", 1000, { stall: 400 }, 1500])
+  assert.equal(Math.min(...gaps), 360, `Its beats last ${gaps.join(", ")} ms.`)
+})
+
+test("a stall of any length stretches at most one beat, and the rest keep strict time", async () => {
+  for (const stall of [80, 160, 240, 320, 480, 640, 2000]) {
+    const gaps = await gapsBetweenTicks(["#pan-B", 1080, { stall }, 1500])
+    const uneven = gaps.filter(gap => gap !== 360)
+    const isFair = uneven.length <= 1 && uneven.every(gap => 360 < gap && gap < 360 + stall + 50)
+    assert.ok(isFair && gaps.length >= 5, `After ${stall} ms, its beats last ${gaps.join(", ")} ms.`)
+  }
+})
+
+test("the playhead stays with the sound, through hold-ups too", async () => {
+  const { run } = await visit("/?attic=12", [tempo(240), "#pan-A"])
+  const playhead = `[...document.querySelectorAll("#clue-A .cell")].findIndex(it => it.matches(".now"))`
+  for (let nowMs = 0; nowMs < 4000; nowMs += 40) {
+    if (nowMs % 800 === 0) {
+      await run("studio.stall(280)")
+      nowMs += 280
+    }
+
+    // A timer may be 40 ms late, but never early.
+    await run("studio.wait(40)")
+    const beats = [nowMs, nowMs + 40].map(ms => Math.floor((ms - startMs) / 240) % 12)
+    assert.ok(beats.includes(await run(playhead)), `It's out after ${nowMs + 40} ms.`)
+  }
 })

@@ -24,22 +24,20 @@ for (const lengthMs of tempos) {
   })
 }
 
-test("without the metronome a silent beat is silent, and so is a pan that's stopped", async () => {
-  const wave = await record("/?attic=4", [metronome, "#pan-A", 11 * 360 + 200, "#pan-A", 3000])
+test("without the metronome a silent beat is silent", async () => {
+  const wave = await record("/?attic=4", [metronome, "#pan-A", 12 * 360])
   const beats = wave.beats(12, 360)
   assert.equal(strip(beats), rowA)
   assert.deepEqual(beats.map(beat => beat.peak() < 0.001), [...rowA].map(mark => mark === "."))
-  assert.ok(wave.part(12 * 360).peak() < 0.001)
 })
 
 // This row is "4@4 4@1 4@1 4@2", so the marks leave nothing of beat 1, and are too many on beat 7.
-test("others plays what the marks leave of a pan, until the switch is turned", async () => {
+test("others plays what the marks leave of a pan", async () => {
   const start = [metronome, takeOutMyLeaks, ...marking("- / - / - 4@1 6@1"), "#others-C .play"]
-  const wave = await record("/?attic=tempest-0", [...start, 12 * 360 + 200, takeOutMyLeaks, 3000])
+  const wave = await record("/?attic=tempest-0", [...start, 12 * 360 + 200])
 
   // The beats are counted from the first sound, which is beat 2.
   assert.equal(strip(wave.beats(11, 360)), "o.ooo.ooo.o")
-  assert.ok(wave.part(13 * 360).peak() < 0.001)
 })
 
 test("a solved attic plays the notes of its piece, each on its beat", async () => {

@@ -5,6 +5,9 @@ import { visit } from "./steps.mjs"
 // A tick is louder than this, and what's left of a drip by the next beat is quieter.
 export const audible = 0.025
 
+// The first beat sounds this long after the click.
+export const startMs = 90
+
 class Wave {
   constructor(samples, sampleRate) {
     Object.assign(this, { samples, sampleRate })
