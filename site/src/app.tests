@@ -1,5 +1,5 @@
 import test_tabs { BrowserTab, css, open_blank_tab, open_tab }
-import ./reading { mark, ring, solve }
+import ./reading { mark, matched_pans, ring, solve }
 import ./tour
 
 with test_tabs
@@ -16,6 +16,18 @@ test "each pan shows the mixture of its own line" {
   expect ring(tab, "3") == "X.ooo.X.ooo."
   expect tab.attribute(css("#pan-A .ring > :nth-child(1)"), "transform") == "translate(0 -29)"
   expect tab.attribute(css("#pan-A .ring > :nth-child(4)"), "transform") == "translate(29 0)"
+}
+
+test "the example in README.md runs as it's shown" {
+  tab = open_tab("/?attic=4")
+  expect ["A", "B", "1", "2"].map(label => ring(tab, label))
+    == ["X..oo.o.oo..", "..o.....o...", "o..o..o..o..", "o.o.o...X..."]
+  for (name, code, checked) in [("A1", "3@1", "1"), ("B2", "6@3", "B1"), ("A2", "4@1", "AB12")] {
+    mark(tab, name, code)
+    expect matched_pans(tab) == checked
+  }
+
+  expect tab.is_visible("Every leak is found.") and tab.is_visible("Stop")
 }
 
 test "the largest attic and its score fit a small phone" {
