@@ -65,15 +65,18 @@ fn flagged_strip(tab: BrowserTab, id: Str) -> Text {
 fn cell(id: Str, beat: Int) -> Text { "#{id} > :nth-child({beat + 1})" }
 
 fn flag_of(tab: BrowserTab, id: Str, beat: Int) -> Flag? {
-  raised = Flag.all.filter(
-    flag => tab.count(css("{cell(id, beat)}.{flag.name.replace("_", "-")}")) > 0
-  )
+  raised =
+    Flag.all.filter(flag => tab.count(css("{cell(id, beat)}.{flag.name.replace("_", "-")}")) > 0)
 
   expect raised.size <= 1
   raised.first()
 }
 
-fn twelve_signs(tab: BrowserTab, selector: fn(Int, Str) -> Text, flag_at: fn(Int) -> Flag?) -> Text {
+fn twelve_signs(
+  tab: BrowserTab,
+  selector: fn(Int, Str) -> Text,
+  flag_at: fn(Int) -> Flag?,
+) -> Text {
   var signs = ""
   for beat in 1..=12 {
     flag = flag_at(beat)
